@@ -1,0 +1,15 @@
+# Notes
+
+## Open questions about the spec
+- **What if the survivors don't fit in the survivor space?** The spec doesn't say, and an undone object needs somewhere to stay. So the young generation is two equal halves. A collection copies the survivors into the idle half, and the rest of that half is the next nursery. They always fit.
+- **When does an object "reach" the age limit?** Its age is the number of collections that it has survived. The collection that would bring it to the limit promotes it, so a limit of 1 promotes it the first time that it survives.
+- **How much is undone when old space runs out?** Only the promotion that didn't fit. Earlier ones stand, and a smaller object may still be promoted later in the same collection.
+
+## Rules that must always hold
+1. A header reads back with the tag, size and age that it was packed with.
+2. No object's age is ever over the age limit.
+3. A collection never loses, duplicates or changes an object that I can reach. Each is found through at most one forwarding pointer, and every pointer that led into the nursery now leads to the copy.
+4. A promotion ends with a forwarding pointer or is undone. An undone one leaves old space as it was, and the object in the survivor space with its age capped.
+5. Copying in bulk leaves the heap exactly as copying one object at a time would.
+6. Old space never holds more words than its capacity.
+7. A collection never allocates or frees real memory.
