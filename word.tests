@@ -1,0 +1,13 @@
+test "a header's parts are in the documented bits" {
+  expect Header { tag: 0, size: 0, age: 0 }.pack() == 0x8000_0000_0000_0000
+  expect Header { tag: 0, size: 0, age: 3 }.pack() == 0x8000_0000_0000_0003
+  expect Header { tag: 255, size: 0, age: 0 }.pack() == 0x8000_0000_0000_03fc
+  expect Header { tag: 0, size: 0xffff_ffff, age: 0 }.pack() == 0x8000_03ff_ffff_fc00
+}
+
+test "a header reads back" (header: Header) { expect Word.unpack(header.pack()) == :header(header) }
+
+test "the least and greatest numbers read back" {
+  number = each(-(1 << 61), -1, 0, (1 << 61) - 1)
+  expect Word.unpack(pack_number(number)) == :number(number)
+}
