@@ -1,13 +1,135 @@
-// A generational copying collector, over a simulated heap that is one array of words.
+// A generational copying collector, over a simulated heap that is one array of words:
+//
+//     | nil | roots | young half | young half | old space |
+//
+// One young half is in use at a time. It starts with the survivors of the last collection, and the
+// rest of it is the nursery, where new objects go.
 
 pub module
 
+import ./space { Space }
 import ./word
 
 pub type Address = word.Address
-
 pub type Age = word.Age
-
 pub type Header = word.Header
-pub type Word = word.Word
 pub type Number = word.Number
+pub type Word = word.Word
+
+// A number of words, up to 32 GiB of them.
+pub type Capacity = Int where 0 <= it <= 1 << 32
+
+pub data Config {
+  // The words that the nursery and the survivors share. The heap has two halves of this size.
+  young_words: Capacity,
+  old_words: Capacity,
+  // How many roots there are. They're numbered from 0, and start as nil.
+  roots: Capacity = 16,
+}
+
+// Refers to an object. Use it only with the heap that it came from.
+pub type Object { pub readonly address: Address }
+
+// What a field or a root holds.
+pub type Value = nil | number(Number) | object(Object)
+
+// Why a call was refused. Such a call changes nothing.
+pub type Problem = nursery_full | object_too_large | no_such_object | no_such_field | no_such_root
+
+Problem is Shown {
+  fn text(self) -> Text {
+    match self {
+      :nursery_full => "the nursery has no room for the object"
+      :object_too_large => "the object needs more words than young_words"
+      :no_such_object => "the object isn't in this heap"
+      :no_such_field => "the object has no such field"
+      :no_such_root => "the heap has no such root"
+    }
+  }
+}
+
+// Address 0 is nil, so nothing is kept there.
+const first_root = 1
+
+pub type Heap {
+  pub readonly config: Config,
+  // The whole heap. Word.unpack says what each word means.
+  pub readonly words: List<u64>,
+  young: Space,
+  old_space: Space,
+}
+
+pub fn Heap.new(config: Config) -> Heap {
+  young = Space.new(first_root + config.roots, config.young_words)
+  idle = Space.new(young.end, config.young_words)
+  old_space = Space.new(idle.end, config.old_words)
+  Heap { config, words: List.filled(old_space.end, word.nil), young, old_space }
+}
+
+// Makes an object in the nursery, with `size` fields that are all nil.
+pub fn Heap.allocate(edit self, tag: u8, size: u32) -> Object fails Problem {
+  header = Header { tag, size, age: 0 }
+  if header.words() > @young.capacity() { fail :object_too_large }
+  if header.words() > @young.free() { fail :nursery_full }
+
+  address = @young.reserve(header.words())
+  @words[address] = header.pack()
+  @words[address + 1..address + header.words()].fill(word.nil)
+  Object { address }
+}
+
+pub fn Heap.header(self, object: Object) -> Header fails Problem {
+  Header.unpack(@words[@address_of(object)])
+}
+
+pub fn Heap.field(self, object: Object, index: Int) -> Value fails Problem {
+  @load(@field_slot(object, index))
+}
+
+pub fn Heap.set_field(edit self, object: Object, index: Int, value: Value) fails Problem {
+  slot = @field_slot(object, index)
+  @words[slot] = @pack(value)
+}
+
+pub fn Heap.root(self, index: Int) -> Value fails Problem { @load(@root_slot(index)) }
+
+pub fn Heap.set_root(edit self, index: Int, value: Value) fails Problem {
+  slot = @root_slot(index)
+  @words[slot] = @pack(value)
+}
+
+// Every Object that a caller passes is checked here, so that only a pointer to a header is stored.
+fn Heap.address_of(self, object: Object) -> Address fails Problem {
+  address = object.address
+  is_in_use = @young.holds(u64(address)) or @old_space.holds(u64(address))
+  if not is_in_use or not word.is_header(@words[address]) { fail :no_such_object }
+  address
+}
+
+// A slot is the address of a field or a root.
+fn Heap.field_slot(self, object: Object, index: Int) -> Address fails Problem {
+  if not 0 <= index < @header(object).size { fail :no_such_field }
+  object.address + 1 + index
+}
+
+fn Heap.root_slot(self, index: Int) -> Address fails Problem {
+  if not 0 <= index < @config.roots { fail :no_such_root }
+  first_root + index
+}
+
+fn Heap.load(self, slot: Address) -> Value {
+  match Word.unpack(@words[slot]) {
+    :nil => :nil
+    :number(number) => :number(number)
+    :pointer(address) => :object(Object { address })
+    :header(_) | :forwarding(_) => panic("a slot only ever holds a value")
+  }
+}
+
+fn Heap.pack(self, value: Value) -> u64 fails Problem {
+  match value {
+    :nil => word.nil
+    :number(number) => word.pack_number(number)
+    :object(object) => u64(@address_of(object))
+  }
+}

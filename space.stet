@@ -1,0 +1,30 @@
+// A range of the heap's words that's filled from its start.
+
+import ./word { Address }
+
+// The words from `start` to `top` are in use, and those from `top` to `end` are free.
+pub type Space { pub readonly start: Address, pub readonly top: Address, pub readonly end: Address }
+  // A space never holds more words than its capacity.
+  claim @start <= @top <= @end
+
+pub fn Space.new(start: Address, capacity: Size) -> Space {
+  Space { start, top: start, end: start + capacity }
+}
+
+pub fn Space.capacity(self) -> Int { @end - @start }
+
+pub fn Space.used(self) -> Int { @top - @start }
+
+pub fn Space.free(self) -> Int { @end - @top }
+
+// Whether an address, or a word that may be a pointer, leads into the part that's in use.
+pub fn Space.holds(self, word: u64) -> Bool { @start <= word < @top }
+
+// Takes the next `count` free words, and returns the address of the first.
+pub fn Space.reserve(edit self, count: Size) -> Address {
+  require count <= @free()
+
+  address = @top
+  @top += count
+  address
+}
