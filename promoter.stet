@@ -7,13 +7,17 @@
 
 pub module
 
+import ./collector { Collection }
 import ./space { Space }
+import ./stats
 import ./word
 
 pub type Address = word.Address
 pub type Age = word.Age
+pub type AgeLimit = word.AgeLimit
 pub type Header = word.Header
 pub type Number = word.Number
+pub type Stats = stats.Stats
 pub type Word = word.Word
 
 // A number of words, up to 32 GiB of them.
@@ -23,24 +27,41 @@ pub data Config {
   // The words that the nursery and the survivors share. The heap has two halves of this size.
   young_words: Capacity,
   old_words: Capacity,
+  // An object grows one older with each collection that it survives, up to this age.
+  age_limit: AgeLimit = 3,
   // How many roots there are. They're numbered from 0, and start as nil.
   roots: Capacity = 16,
 }
 
-// Refers to an object. Use it only with the heap that it came from.
-pub type Object { pub readonly address: Address }
+// Refers to an object. Use it only with the heap that it came from. A collection moves every young
+// object, so afterward get a new Object from a root, a field or `follow`.
+pub type Object {
+  pub readonly address: Address,
+  // How many collections there had been when the object was at this address.
+  epoch: Int,
+}
+
+// Where an object is.
+pub type Place = nursery | survivor_space
 
 // What a field or a root holds.
 pub type Value = nil | number(Number) | object(Object)
 
 // Why a call was refused. Such a call changes nothing.
-pub type Problem = nursery_full | object_too_large | no_such_object | no_such_field | no_such_root
+pub type Problem =
+  | nursery_full
+  | object_too_large
+  | stale_object
+  | no_such_object
+  | no_such_field
+  | no_such_root
 
 Problem is Shown {
   fn text(self) -> Text {
     match self {
       :nursery_full => "the nursery has no room for the object"
       :object_too_large => "the object needs more words than young_words"
+      :stale_object => "the object has moved or died in a collection"
       :no_such_object => "the object isn't in this heap"
       :no_such_field => "the object has no such field"
       :no_such_root => "the heap has no such root"
@@ -55,7 +76,12 @@ pub type Heap {
   pub readonly config: Config,
   // The whole heap. Word.unpack says what each word means.
   pub readonly words: List<u64>,
+  // What all of its collections have done.
+  pub readonly totals: Stats = Stats {},
   young: Space,
+  nursery_start: Address,
+  // The half that the last collection emptied. Its forwarding pointers stay until the next one.
+  idle: Space,
   old_space: Space,
 }
 
@@ -63,10 +89,12 @@ pub fn Heap.new(config: Config) -> Heap {
   young = Space.new(first_root + config.roots, config.young_words)
   idle = Space.new(young.end, config.young_words)
   old_space = Space.new(idle.end, config.old_words)
-  Heap { config, words: List.filled(old_space.end, word.nil), young, old_space }
+  words = List.filled(old_space.end, word.nil)
+  Heap { config, words, young, nursery_start: young.start, idle, old_space }
 }
 
-// Makes an object in the nursery, with `size` fields that are all nil.
+// Makes an object in the nursery, with `size` fields that are all nil. This never collects, so
+// on :nursery_full, call `collect` and try once more.
 pub fn Heap.allocate(edit self, tag: u8, size: u32) -> Object fails Problem {
   header = Header { tag, size, age: 0 }
   if header.words() > @young.capacity() { fail :object_too_large }
@@ -75,7 +103,45 @@ pub fn Heap.allocate(edit self, tag: u8, size: u32) -> Object fails Problem {
   address = @young.reserve(header.words())
   @words[address] = header.pack()
   @words[address + 1..address + header.words()].fill(word.nil)
-  Object { address }
+  @object_at(address)
+}
+
+// Runs a minor collection, and returns what it did.
+pub fn Heap.collect(edit self) -> Stats {
+  // A collection never touches the real heap.
+  claim never allocates
+  claim never frees
+
+  var collection = Collection {
+    age_limit: @config.age_limit,
+    from: @young,
+    survivors: Space.new(@idle.start, @idle.capacity()),
+  }
+
+  collection.run(edit @words, first_root, first_root + @config.roots)
+
+  @idle = collection.from
+  @young = collection.survivors
+  @nursery_start = @young.top
+  @totals.add(collection.stats)
+  collection.stats
+}
+
+// Finds an object from just before the last collection, through its forwarding pointer. Returns
+// none if it died there. An Object that's still good is returned as it is.
+pub fn Heap.follow(self, object: Object) -> Object? fails Problem {
+  if object.epoch != @totals.collections - 1 { return @object_at(@address_of(object)) }
+  if not @idle.holds(u64(object.address)) { fail :no_such_object }
+
+  match Word.unpack(@words[object.address]) {
+    :forwarding(address) => @object_at(address)
+    :header(_) => none
+    :nil | :pointer(_) | :number(_) => fail :no_such_object
+  }
+}
+
+pub fn Heap.place_of(self, object: Object) -> Place fails Problem {
+  if @address_of(object) < @nursery_start { :survivor_space } else { :nursery }
 }
 
 pub fn Heap.header(self, object: Object) -> Header fails Problem {
@@ -98,8 +164,14 @@ pub fn Heap.set_root(edit self, index: Int, value: Value) fails Problem {
   @words[slot] = @pack(value)
 }
 
+fn Heap.object_at(self, address: Address) -> Object {
+  Object { address, epoch: @totals.collections }
+}
+
 // Every Object that a caller passes is checked here, so that only a pointer to a header is stored.
 fn Heap.address_of(self, object: Object) -> Address fails Problem {
+  if object.epoch != @totals.collections { fail :stale_object }
+
   address = object.address
   is_in_use = @young.holds(u64(address)) or @old_space.holds(u64(address))
   if not is_in_use or not word.is_header(@words[address]) { fail :no_such_object }
@@ -121,7 +193,7 @@ fn Heap.load(self, slot: Address) -> Value {
   match Word.unpack(@words[slot]) {
     :nil => :nil
     :number(number) => :number(number)
-    :pointer(address) => :object(Object { address })
+    :pointer(address) => :object(@object_at(address))
     :header(_) | :forwarding(_) => panic("a slot only ever holds a value")
   }
 }

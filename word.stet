@@ -28,6 +28,7 @@ pub type Number = Int where -number_bias <= it < number_bias
 
 // The number of collections that an object has survived, up to its heap's age limit.
 pub type Age = Int where 0 <= it <= 3
+pub type AgeLimit = Int where 1 <= it <= 3
 
 // The tag is the caller's own. The size counts the fields, which follow the header.
 pub data Header { tag: u8, size: u32, age: Age }
@@ -45,6 +46,13 @@ pub fn Header.unpack(word: u64) -> Header {
 
 // The words that the object takes up, including this header.
 pub fn Header.words(self) -> Int { Int(@size) + 1 }
+
+// The header of an object that has survived one more collection.
+pub fn Header.aged(self, limit: AgeLimit) -> Header {
+  claim result.age <= limit
+
+  Header { ..self, age: min(@age + 1, limit) }
+}
 
 pub fn is_header(word: u64) -> Bool { header_kind <= word < forwarding_kind }
 
