@@ -4,8 +4,9 @@
 // copy if there's none yet. The roots are forwarded first, and then the slots of the copies, until
 // that makes no more copies. The copies are their own work list, so no other memory is needed.
 
+import ./promotion { Promotion }
 import ./space { Space }
-import ./stats { Stats }
+import ./stats { FailedPromotion, Reason, Stats }
 import ./word { Address, AgeLimit, Header }
 
 // The state of a collection that's under way.
@@ -15,25 +16,35 @@ pub data Collection {
   from: Space,
   // The other half. It's as large as `from`, so there's room even if everything survives.
   survivors: Space,
+  old_space: Space,
   stats: Stats = Stats { collections: 1 },
 }
 
-// Copies every young object that can be reached from the roots, which are in the given slots.
+// Copies every young object that can be reached from old space or the roots, which are in the
+// given slots.
 pub fn Collection.run(edit self, edit words: [u64], first_root: Address, roots_end: Address) {
   // A collection never touches the real heap.
   claim never allocates
   claim never frees
 
+  first_promoted = @old_space.top
   @forward_slots(edit words, first_root, roots_end)
+  @forward_slots(edit words, @old_space.start, first_promoted)
+  @forward_copies(edit words, first_promoted)
 
-  var scanned = @survivors.start
-  while scanned < @survivors.top {
-    end = @survivors.top
-    @forward_slots(edit words, scanned, end)
-    scanned = end
+  @stats.bytes_promoted = (@old_space.top - first_promoted) * word.bytes_per_word
+  @stats.bytes_copied = @survivors.used() * word.bytes_per_word + @stats.bytes_promoted
+}
+
+// Forwards the slots of the copies in both spaces, and of the copies that doing so makes.
+fn Collection.forward_copies(edit self, edit words: [u64], first_promoted: Address) {
+  var next_survivor = @survivors.start, next_promoted = first_promoted
+  while next_survivor < @survivors.top or next_promoted < @old_space.top {
+    (survivors_end, promoted_end) = (@survivors.top, @old_space.top)
+    @forward_slots(edit words, next_survivor, survivors_end)
+    @forward_slots(edit words, next_promoted, promoted_end)
+    (next_survivor, next_promoted) = (survivors_end, promoted_end)
   }
-
-  @stats.bytes_copied = @survivors.used() * word.bytes_per_word
 }
 
 // Forwards each slot in a range of words. Any headers in the range are passed over.
@@ -51,7 +62,35 @@ fn Collection.evacuate(edit self, edit words: [u64], object: Address) -> Address
 
   header = Header.unpack(words[object]).aged(@age_limit)
   @stats.objects_copied += 1
+  if header.age == @age_limit and @promote(edit words, object, header) is some(target) {
+    return target
+  }
+
   @copy_to_survivors(edit words, object, header)
+}
+
+// Returns the object's address in old space, or none if the promotion had to be undone.
+fn Collection.promote(edit self, edit words: [u64], object: Address, header: Header) -> Address? {
+  promotion = Promotion.begin(edit words, edit @old_space, object, header)
+  if promotion.is_whole() {
+    @stats.objects_promoted += 1
+    return promotion.commit(edit words)
+  }
+
+  promotion.undo(edit words, edit @old_space)
+  @stats.add_failure(failure_of(header, @old_space))
+  none
+}
+
+fn failure_of(header: Header, old_space: Space) -> FailedPromotion {
+  words_needed = header.words()
+  reason: Reason = if words_needed > old_space.capacity() {
+    :larger_than_old_space
+  } else {
+    :old_space_full
+  }
+
+  FailedPromotion { reason, tag: header.tag, words_needed, words_free: old_space.free() }
 }
 
 fn Collection.copy_to_survivors(

@@ -15,8 +15,10 @@ import ./word
 pub type Address = word.Address
 pub type Age = word.Age
 pub type AgeLimit = word.AgeLimit
+pub type FailedPromotion = stats.FailedPromotion
 pub type Header = word.Header
 pub type Number = word.Number
+pub type Reason = stats.Reason
 pub type Stats = stats.Stats
 pub type Word = word.Word
 
@@ -27,7 +29,8 @@ pub data Config {
   // The words that the nursery and the survivors share. The heap has two halves of this size.
   young_words: Capacity,
   old_words: Capacity,
-  // An object grows one older with each collection that it survives, up to this age.
+  // An object grows one older with each collection that it survives, and is promoted when it
+  // reaches this age.
   age_limit: AgeLimit = 3,
   // How many roots there are. They're numbered from 0, and start as nil.
   roots: Capacity = 16,
@@ -37,12 +40,13 @@ pub data Config {
 // object, so afterward get a new Object from a root, a field or `follow`.
 pub type Object {
   pub readonly address: Address,
-  // How many collections there had been when the object was at this address.
-  epoch: Int,
+  // How many collections there had been when the object was at this address. An old object never
+  // moves, so it has none.
+  epoch: Int?,
 }
 
 // Where an object is.
-pub type Place = nursery | survivor_space
+pub type Place = nursery | survivor_space | old_space
 
 // What a field or a root holds.
 pub type Value = nil | number(Number) | object(Object)
@@ -116,6 +120,7 @@ pub fn Heap.collect(edit self) -> Stats {
     age_limit: @config.age_limit,
     from: @young,
     survivors: Space.new(@idle.start, @idle.capacity()),
+    old_space: @old_space,
   }
 
   collection.run(edit @words, first_root, first_root + @config.roots)
@@ -123,6 +128,7 @@ pub fn Heap.collect(edit self) -> Stats {
   @idle = collection.from
   @young = collection.survivors
   @nursery_start = @young.top
+  @old_space = collection.old_space
   @totals.add(collection.stats)
   collection.stats
 }
@@ -141,7 +147,17 @@ pub fn Heap.follow(self, object: Object) -> Object? fails Problem {
 }
 
 pub fn Heap.place_of(self, object: Object) -> Place fails Problem {
-  if @address_of(object) < @nursery_start { :survivor_space } else { :nursery }
+  address = @address_of(object)
+  if address >= @old_space.start { return :old_space }
+  if address < @nursery_start { :survivor_space } else { :nursery }
+}
+
+pub fn Heap.words_in(self, place: Place) -> Int {
+  match place {
+    :nursery => @young.top - @nursery_start
+    :survivor_space => @nursery_start - @young.start
+    :old_space => @old_space.used()
+  }
 }
 
 pub fn Heap.header(self, object: Object) -> Header fails Problem {
@@ -165,12 +181,12 @@ pub fn Heap.set_root(edit self, index: Int, value: Value) fails Problem {
 }
 
 fn Heap.object_at(self, address: Address) -> Object {
-  Object { address, epoch: @totals.collections }
+  Object { address, epoch: if address >= @old_space.start { none } else { @totals.collections } }
 }
 
 // Every Object that a caller passes is checked here, so that only a pointer to a header is stored.
 fn Heap.address_of(self, object: Object) -> Address fails Problem {
-  if object.epoch != @totals.collections { fail :stale_object }
+  if object.epoch is some(epoch) and epoch != @totals.collections { fail :stale_object }
 
   address = object.address
   is_in_use = @young.holds(u64(address)) or @old_space.holds(u64(address))

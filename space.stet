@@ -28,3 +28,10 @@ pub fn Space.reserve(edit self, count: Size) -> Address {
   @top += count
   address
 }
+
+// Gives back the last `count` words that were reserved.
+pub fn Space.release(edit self, count: Size) {
+  require count <= @used()
+
+  @top -= count
+}

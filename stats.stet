@@ -1,10 +1,36 @@
 // What collections have done.
 
+// Why a promotion was undone. An object that's larger than all of old space can never be promoted.
+pub type Reason = old_space_full | larger_than_old_space
+
+pub data FailedPromotion { reason: Reason, tag: u8, words_needed: Int, words_free: Int }
+
 pub data Stats {
   collections: Int = 0,
+  // These count the copies in both the survivor space and old space, with their headers. They
+  // leave out the part of a copy that was undone.
   objects_copied: Int = 0,
-  // This includes the headers.
   bytes_copied: Int = 0,
+  // The part of those that went to old space.
+  objects_promoted: Int = 0,
+  bytes_promoted: Int = 0,
+  // The promotions that were undone for each Reason, and the latest of them.
+  undone_old_space_full: Int = 0,
+  undone_larger_than_old_space: Int = 0,
+  last_failure: FailedPromotion? = none,
+}
+
+pub fn Stats.promotions_undone(self) -> Int {
+  @undone_old_space_full + @undone_larger_than_old_space
+}
+
+internal fn Stats.add_failure(edit self, failure: FailedPromotion) {
+  match failure.reason {
+    :old_space_full => @undone_old_space_full += 1
+    :larger_than_old_space => @undone_larger_than_old_space += 1
+  }
+
+  @last_failure = failure
 }
 
 // Adds what later collections did.
@@ -12,4 +38,9 @@ pub fn Stats.add(edit self, later: Stats) {
   @collections += later.collections
   @objects_copied += later.objects_copied
   @bytes_copied += later.bytes_copied
+  @objects_promoted += later.objects_promoted
+  @bytes_promoted += later.bytes_promoted
+  @undone_old_space_full += later.undone_old_space_full
+  @undone_larger_than_old_space += later.undone_larger_than_old_space
+  @last_failure = later.last_failure else @last_failure
 }
