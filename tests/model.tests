@@ -1,0 +1,205 @@
+// Runs random programs on a heap and on a plain graph, and compares the two after each collection.
+// The graph is written from the spec, and knows nothing of addresses or the order of copying.
+
+import promoter { AgeLimit, Config, Header, Heap, Object, Place, Stats, Value, Word }
+import random
+
+// A link is a position in World.nodes.
+type Cell = nil | number(i32) | link(Int)
+
+// `object` is none once the node has died.
+data Node { tag: u8, cells: List<Cell>, age: Int = 0, place: Place = :nursery, object: Object? }
+
+data World { heap: Heap, roots: List<Cell>, nodes: List<Node> = [], rng: random.Rng }
+
+fn Node.words(self) -> Int { @cells.size + 1 }
+
+fn World.new(seed: u64, config: Config) -> World {
+  World {
+    heap: Heap.new(config),
+    roots: List.filled(config.roots, Cell.nil),
+    rng: random.new(seed),
+  }
+}
+
+fn World.object(self, id: Int) -> Object { @nodes[id].object else panic("node {id} has died") }
+
+fn World.value(self, cell: Cell) -> Value {
+  match cell {
+    :nil => :nil
+    :number(number) => :number(number)
+    :link(id) => :object(@object(id))
+  }
+}
+
+fn World.words_in(self, place: Place) -> Int {
+  @nodes.sum(node => if node.object is not none and node.place == place { node.words() } else { 0 })
+}
+
+// Nothing collects old space, so whatever an old object points to is live too.
+fn World.reachable(self) -> Set<Int> {
+  var seen = Set<Int>(), pending = copy @roots
+  for id, node in @nodes {
+    if node.place == :old_space { pending.push(:link(id)) }
+  }
+
+  while pending.pop() is some(cell) {
+    if cell is :link(id) and seen.add(id) { pending.extend(@nodes[id].cells) }
+  }
+
+  seen
+}
+
+fn World.collect(edit self) {
+  live = @reachable()
+  stats = @heap.collect()
+
+  var expected = Stats { collections: 1, last_failure: stats.last_failure }
+  for id in 0..@nodes.size {
+    before = @nodes[id].object else continue
+    @nodes[id].object = @heap.follow(before)
+    expect (@nodes[id].object is not none) == live.has(id)
+    if @nodes[id].place == :old_space {
+      expect @object(id) == before
+    } else if live.has(id) {
+      expect @object(id).address != before.address
+      expect Word.unpack(@heap.words[before.address]) == :forwarding(@object(id).address)
+      @survive(id, edit expected)
+    }
+  }
+
+  expect stats == expected
+  expect (stats.last_failure is not none) == (stats.promotions_undone() > 0)
+  @check()
+}
+
+// Ages a young node that's live, and counts it.
+fn World.survive(edit self, id: Int, edit stats: Stats) {
+  config = @heap.config
+  is_promoted = @heap.place_of(@object(id)) == :old_space
+
+  edit node = @nodes[id]
+  node.age = min(node.age + 1, config.age_limit)
+  node.place = if is_promoted { :old_space } else { :survivor_space }
+  stats.objects_copied += 1
+  stats.bytes_copied += 8 * node.words()
+
+  if is_promoted {
+    expect node.age == config.age_limit
+    stats.objects_promoted += 1
+    stats.bytes_promoted += 8 * node.words()
+  } else if node.age == config.age_limit {
+    // The collector may choose which objects get the last of the room, but can't refuse one that
+    // fits.
+    expect node.words() > config.old_words - @heap.words_in(:old_space)
+    if node.words() > config.old_words {
+      stats.undone_larger_than_old_space += 1
+    } else {
+      stats.undone_old_space_full += 1
+    }
+  }
+}
+
+// The heap has each node once, with the right contents, and has nothing else.
+fn World.check(self) {
+  var taken = Set<Int>()
+  for node in @nodes {
+    object = node.object else continue
+    expect @heap.header(object)
+      == Header { tag: node.tag, size: u32(node.cells.size), age: node.age }
+    expect @heap.place_of(object) == node.place
+    for index, cell in node.cells { expect @heap.field(object, index) == @value(cell) }
+    for offset in 0..node.words() { expect taken.add(object.address + offset) }
+  }
+
+  for index, cell in @roots { expect @heap.root(index) == @value(cell) }
+  for place in Place.all { expect @heap.words_in(place) == @words_in(place) }
+  expect @words_in(:old_space) <= @heap.config.old_words
+}
+
+// Returns the new node, or none if the heap was right to refuse it.
+fn World.allocate(edit self, size: Size) -> Int? {
+  tag = u8(@rng.below(256))
+  fits = @words_in(:nursery) + @words_in(:survivor_space) + size < @heap.config.young_words
+  object = @heap.allocate(tag, u32(size)) catch _ {
+    expect not fits
+    return none
+  }
+
+  expect fits
+  @nodes.push(Node { tag, cells: List.filled(size, Cell.nil), object })
+  @nodes.size - 1
+}
+
+fn World.set_field(edit self, id: Int, index: Int, cell: Cell) {
+  @heap.set_field(@object(id), index, @value(cell))
+  @nodes[id].cells[index] = cell
+}
+
+fn World.any_node(edit self) -> Int? {
+  var ids = List<Int>()
+  for id, node in @nodes {
+    if node.object is not none { ids.push(id) }
+  }
+
+  if ids.is_empty() { none } else { ids[@rng.below(ids.size)] }
+}
+
+fn World.any_cell(edit self) -> Cell {
+  if @rng.below(2) == 0 and @any_node() is some(id) { return :link(id) }
+  if @rng.below(2) == 0 { :nil } else { :number(i32(@rng.below(400) - 100)) }
+}
+
+// Overwrites a random root or field.
+fn World.store(edit self, cell: Cell) {
+  if @rng.below(2) == 0 and @any_node() is some(id) and @nodes[id].cells.size > 0 {
+    @set_field(id, @rng.below(@nodes[id].cells.size), cell)
+  } else {
+    index = @rng.below(@roots.size)
+    @heap.set_root(index, @value(cell))
+    @roots[index] = cell
+  }
+}
+
+// Makes a parent and then its children, most of them side by side and in the order of its fields.
+fn World.add_family(edit self) {
+  size = @rng.below(if @rng.below(8) == 0 { 150 } else { 8 })
+  parent = @allocate(size) else return
+  for index in 0..size {
+    child = if @rng.below(4) == 0 { none } else { @allocate(@rng.below(4)) }
+    @set_field(parent, index, if child is some(id) { :link(id) } else { @any_cell() })
+  }
+
+  @store(:link(parent))
+}
+
+fn World.run(edit self, steps: Size) {
+  for _ in 0..steps {
+    match @rng.below(6) {
+      0 => @collect()
+      1 | 2 => @add_family()
+      else => @store(@any_cell())
+    }
+  }
+
+  @collect()
+}
+
+test "a cramped heap agrees with the graph" (
+  seed: u64,
+  young: u8,
+  old_words: u8,
+  age_limit: AgeLimit,
+) {
+  var world = World.new(seed, Config { young_words: young, old_words, age_limit, roots: 3 })
+  world.run(80)
+}
+
+test "a roomy heap agrees with the graph" {
+  config = Config { young_words: 1500, old_words: 1000, age_limit: each(1, 2, 3), roots: 6 }
+  var world = World.new(each(1, 2, 3), config)
+  world.run(400)
+
+  // The run was long enough to fill old space.
+  expect world.heap.totals.objects_promoted > 0 and world.heap.totals.undone_old_space_full > 0
+}
