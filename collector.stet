@@ -1,9 +1,11 @@
 // The minor collection, which is Cheney's breadth-first copy.
 //
 // To forward a slot is to point it at the copy of the young object that it points to, making that
-// copy if there's none yet. The roots are forwarded first, and then the slots of the copies, until
-// that makes no more copies. The copies are their own work list, so no other memory is needed.
+// copy if there's none yet. The roots and the marked cards are forwarded first, and then the slots
+// of the copies, until that makes no more copies. The copies are their own work list, so no other
+// memory is needed.
 
+import ./cards { CardTable }
 import ./promotion { Promotion }
 import ./space { Space }
 import ./stats { FailedPromotion, Reason, Stats }
@@ -22,15 +24,30 @@ pub data Collection {
 
 // Copies every young object that can be reached from old space or the roots, which are in the
 // given slots.
-pub fn Collection.run(edit self, edit words: [u64], first_root: Address, roots_end: Address) {
+pub fn Collection.run(
+  edit self,
+  edit words: [u64],
+  edit cards: CardTable,
+  first_root: Address,
+  roots_end: Address,
+) {
   // A collection never touches the real heap.
   claim never allocates
   claim never frees
 
   first_promoted = @old_space.top
   @forward_slots(edit words, first_root, roots_end)
-  @forward_slots(edit words, @old_space.start, first_promoted)
+  cards.scan_marked(first_promoted, (start, end) => {
+    @forward_slots(edit words, start, end)
+    words[start..end].any(value => @survivors.holds(value))
+  })
+
   @forward_copies(edit words, first_promoted)
+
+  // An object that has just been promoted may point to one that's still young.
+  for slot in first_promoted..@old_space.top {
+    if @survivors.holds(words[slot]) { cards.mark(slot) }
+  }
 
   @stats.bytes_promoted = (@old_space.top - first_promoted) * word.bytes_per_word
   @stats.bytes_copied = @survivors.used() * word.bytes_per_word + @stats.bytes_promoted

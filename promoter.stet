@@ -7,6 +7,7 @@
 
 pub module
 
+import ./cards { CardTable }
 import ./collector { Collection }
 import ./space { Space }
 import ./stats
@@ -87,6 +88,7 @@ pub type Heap {
   // The half that the last collection emptied. Its forwarding pointers stay until the next one.
   idle: Space,
   old_space: Space,
+  cards: CardTable,
 }
 
 pub fn Heap.new(config: Config) -> Heap {
@@ -94,7 +96,15 @@ pub fn Heap.new(config: Config) -> Heap {
   idle = Space.new(young.end, config.young_words)
   old_space = Space.new(idle.end, config.old_words)
   words = List.filled(old_space.end, word.nil)
-  Heap { config, words, young, nursery_start: young.start, idle, old_space }
+  Heap {
+    config,
+    words,
+    young,
+    nursery_start: young.start,
+    idle,
+    old_space,
+    cards: CardTable.new(old_space),
+  }
 }
 
 // Makes an object in the nursery, with `size` fields that are all nil. This never collects, so
@@ -123,7 +133,7 @@ pub fn Heap.collect(edit self) -> Stats {
     old_space: @old_space,
   }
 
-  collection.run(edit @words, first_root, first_root + @config.roots)
+  collection.run(edit @words, edit @cards, first_root, first_root + @config.roots)
 
   @idle = collection.from
   @young = collection.survivors
@@ -171,6 +181,9 @@ pub fn Heap.field(self, object: Object, index: Int) -> Value fails Problem {
 pub fn Heap.set_field(edit self, object: Object, index: Int, value: Value) fails Problem {
   slot = @field_slot(object, index)
   @words[slot] = @pack(value)
+
+  // This is the write barrier.
+  if slot >= @old_space.start and @young.holds(@words[slot]) { @cards.mark(slot) }
 }
 
 pub fn Heap.root(self, index: Int) -> Value fails Problem { @load(@root_slot(index)) }
