@@ -5,15 +5,21 @@
 // of the copies, until that makes no more copies. The copies are their own work list, so no other
 // memory is needed.
 
+part bulk
+
 import ./cards { CardTable }
 import ./promotion { Promotion }
 import ./space { Space }
 import ./stats { FailedPromotion, Reason, Stats }
 import ./word { Address, AgeLimit, Header }
 
+// How survivors are copied. Both ways leave exactly the same heap.
+pub type Copying = one_by_one | bulk
+
 // The state of a collection that's under way.
 pub data Collection {
   age_limit: AgeLimit,
+  copying: Copying,
   // The young half that's being emptied: the nursery, and the last collection's survivors.
   from: Space,
   // The other half. It's as large as `from`, so there's room even if everything survives.
@@ -66,6 +72,13 @@ fn Collection.forward_copies(edit self, edit words: [u64], first_promoted: Addre
 
 // Forwards each slot in a range of words. Any headers in the range are passed over.
 fn Collection.forward_slots(edit self, edit words: [u64], start: Address, end: Address) {
+  match @copying {
+    :one_by_one => @forward_one_by_one(edit words, start, end)
+    :bulk => @forward_in_bulk(edit words, start, end)
+  }
+}
+
+fn Collection.forward_one_by_one(edit self, edit words: [u64], start: Address, end: Address) {
   for slot in start..end {
     if @from.holds(words[slot]) {
       words[slot] = u64(@evacuate(edit words, Address(words[slot])))
@@ -74,7 +87,7 @@ fn Collection.forward_slots(edit self, edit words: [u64], start: Address, end: A
 }
 
 // Returns the address of a young object's copy, and makes the copy if this is the first visit.
-fn Collection.evacuate(edit self, edit words: [u64], object: Address) -> Address {
+inline fn Collection.evacuate(edit self, edit words: [u64], object: Address) -> Address {
   if word.is_forwarding(words[object]) { return word.forwarding_address(words[object]) }
 
   header = Header.unpack(words[object]).aged(@age_limit)

@@ -16,6 +16,7 @@ import ./word
 pub type Address = word.Address
 pub type Age = word.Age
 pub type AgeLimit = word.AgeLimit
+pub type Copying = collector.Copying
 pub type FailedPromotion = stats.FailedPromotion
 pub type Header = word.Header
 pub type Number = word.Number
@@ -35,6 +36,7 @@ pub data Config {
   age_limit: AgeLimit = 3,
   // How many roots there are. They're numbered from 0, and start as nil.
   roots: Capacity = 16,
+  copying: Copying = :bulk,
 }
 
 // Refers to an object. Use it only with the heap that it came from. A collection moves every young
@@ -128,6 +130,7 @@ pub fn Heap.collect(edit self) -> Stats {
 
   var collection = Collection {
     age_limit: @config.age_limit,
+    copying: @config.copying,
     from: @young,
     survivors: Space.new(@idle.start, @idle.capacity()),
     old_space: @old_space,

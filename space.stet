@@ -18,7 +18,12 @@ pub fn Space.used(self) -> Int { @top - @start }
 pub fn Space.free(self) -> Int { @end - @top }
 
 // Whether an address, or a word that may be a pointer, leads into the part that's in use.
-pub fn Space.holds(self, word: u64) -> Bool { @start <= word < @top }
+pub fn Space.holds(self, word: u64) -> Bool {
+  claim result == (@start <= word < @top)
+
+  // A word below the start wraps around to a huge offset, so one comparison tests both ends.
+  word -% u64.wrap(@start) < u64.wrap(@top - @start)
+}
 
 // Takes the next `count` free words, and returns the address of the first.
 pub fn Space.reserve(edit self, count: Size) -> Address {

@@ -54,7 +54,15 @@ pub fn Header.aged(self, limit: AgeLimit) -> Header {
   Header { ..self, age: min(@age + 1, limit) }
 }
 
+// A packed header whose age is under 3, aged without being taken apart.
+pub fn one_older(header: u64) -> u64 { header + 1 }
+
 pub fn is_header(word: u64) -> Bool { header_kind <= word < forwarding_kind }
+
+// Whether this is the header of an object that takes up at most `max_words`, in one comparison.
+pub fn is_header_within(word: u64, max_words: u32) -> Bool {
+  word -% header_kind < u64(max_words) << size_shift
+}
 
 pub fn is_forwarding(word: u64) -> Bool { word >= forwarding_kind }
 

@@ -173,15 +173,16 @@ fn World.add_family(edit self) {
   @store(:link(parent))
 }
 
-fn World.run(edit self, steps: Size) {
-  for _ in 0..steps {
-    match @rng.below(6) {
-      0 => @collect()
-      1 | 2 => @add_family()
-      else => @store(@any_cell())
-    }
+fn World.step(edit self) {
+  match @rng.below(6) {
+    0 => @collect()
+    1 | 2 => @add_family()
+    else => @store(@any_cell())
   }
+}
 
+fn World.run(edit self, steps: Size) {
+  for _ in 0..steps { @step() }
   @collect()
 }
 
@@ -202,4 +203,18 @@ test "a roomy heap agrees with the graph" {
 
   // The run was long enough to fill old space.
   expect world.heap.totals.objects_promoted > 0 and world.heap.totals.undone_old_space_full > 0
+}
+
+test "copying in bulk leaves every word as copying one by one does" (
+  seed: u64,
+  age_limit: AgeLimit,
+) {
+  config = Config { young_words: 800, old_words: 300, age_limit, roots: 4 }
+  var bulk = World.new(seed, Config { ..config, copying: :bulk })
+  var plain = World.new(seed, Config { ..config, copying: :one_by_one })
+  for _ in 0..60 {
+    bulk.step()
+    plain.step()
+    expect bulk.heap.words == plain.heap.words and bulk.heap.totals == plain.heap.totals
+  }
 }
