@@ -14,36 +14,84 @@ const max_run_words = 512
 data Run { source: Address, size: Size, slots_end: Address }
 
 fn Collection.forward_in_bulk(edit self, edit words: [u64], start: Address, end: Address) {
-  tested claim same as Collection.forward_one_by_one
+  proved require @can_scan(words, start, end)
+  claim same as Collection.forward_one_by_one
+  claim @has_grown_from(old self)
 
   var slot = start, previous = word.nil
   while slot < end {
-    pointer = words[slot]
-    if @from.holds(pointer) {
-      // Only look for a run just past the last object, so that scattered objects don't pay for it.
-      is_near = pointer -% previous <= max_small_words
-      previous = pointer
-      object = Address(pointer)
-      if is_near and @can_join_run(words[object]) and @find_run(words, slot, end) is some(run) {
-        @copy_run(edit words, slot, run)
-        slot = run.slots_end
-        continue
-      }
+    invariant start <= slot <= end and @can_scan(words, start, end)
+    invariant words == Collection.forward_one_by_one.after(slot - start).words
+    invariant self == Collection.forward_one_by_one.after(slot - start).self
 
-      words[slot] = u64(@evacuate(edit words, object))
+    pointer = words[slot]
+    if not @from.holds(pointer) {
+      slot += 1
+      continue
     }
 
-    slot += 1
+    // Only look for a run just past the last object, so that scattered objects don't pay for it.
+    is_near = pointer -% previous <= max_small_words
+    previous = pointer
+    object = Address(pointer)
+    if is_near and @can_join_run(words[object]) and @find_run(words, slot, end) is some(run) {
+      spec found = state_of(self, words)
+      target = @survivors.reserve(run.size)
+      words.copy_items(run.source, target, run.size)
+
+      for next in slot..run.slots_end {
+        // The plain version lacks only the copies of the objects that it hasn't come to yet.
+        invariant is_ahead(
+          found,
+          slot,
+          run,
+          next,
+          state_of(self, words),
+          state_of(
+            Collection.forward_one_by_one.after(next - start).self,
+            Collection.forward_one_by_one.after(next - start).words,
+          ),
+        )
+
+        spec fast = state_of(self, words)
+        spec plain = state_of(
+          Collection.forward_one_by_one.after(next - start).self,
+          Collection.forward_one_by_one.after(next - start).words,
+        )
+
+        spec plain_after = state_of(
+          Collection.forward_one_by_one.after(next + 1 - start).self,
+          Collection.forward_one_by_one.after(next + 1 - start).words,
+        )
+
+        proof both_see_the_same(found, slot, run, next, fast, plain)
+
+        if @from.holds(words[next]) { @forward_moved(edit words, next, target - run.source) }
+
+        proof stays_ahead(found, slot, run, next, fast, plain, state_of(self, words), plain_after)
+      }
+
+      slot = run.slots_end
+    } else {
+      @forward(edit words, slot)
+      slot += 1
+    }
   }
 }
 
 // Finds the run that begins with the young object in the slot `start`. Slots that don't point to a
 // young object don't break it.
 fn Collection.find_run(self, words: [u64], start: Address, end: Address) -> Run? {
+  proved require start < end and @can_scan(words, start, end) and @from.holds(words[start])
+  claim if result is some(run) { start < run.slots_end <= end and @is_run(words, start, run) }
+
   source = Address(words[start])
   limit = min(source + min(max_run_words, @survivors.free()), @from.top)
   var source_end = source, slot = start
   while slot < end {
+    invariant start <= slot <= end and source <= source_end <= limit
+    invariant @is_run(words, start, Run { source, size: source_end - source, slots_end: slot })
+
     if @from.holds(words[slot]) {
       object = Address(words[slot])
       next = object + Header.unpack(words[object]).words()
@@ -54,11 +102,8 @@ fn Collection.find_run(self, words: [u64], start: Address, end: Address) -> Run?
     slot += 1
   }
 
-  if source_end == source {
-    none
-  } else {
-    Run { source, size: source_end - source, slots_end: slot }
-  }
+  if source_end == source { return none }
+  Run { source, size: source_end - source, slots_end: slot }
 }
 
 // Whether the object with this first word is small, has no copy yet, and isn't due for promotion.
@@ -66,22 +111,21 @@ fn Collection.can_join_run(self, first: u64) -> Bool {
   word.is_header_within(first, max_small_words) and Header.unpack(first).age + 1 < @age_limit
 }
 
-// Moves a run's words all at once, and then ages and forwards each of its objects.
-fn Collection.copy_run(edit self, edit words: [u64], start: Address, run: Run) {
-  target = @survivors.reserve(run.size)
-  words.copy_items(run.source, target, run.size)
+// Forwards a slot whose object a bulk move has already copied, `distance` words away.
+fn Collection.forward_moved(edit self, edit words: [u64], slot: Address, distance: Int) {
+  claim @survivors == old @survivors
+  claim is_forwarded(
+    state_of(old self, old words),
+    state_of(self, words),
+    slot,
+    old words[slot] + distance,
+    1,
+  )
 
-  var count = 0
-  for slot in start..run.slots_end {
-    if @from.holds(words[slot]) {
-      object = Address(words[slot])
-      moved = target + (object - run.source)
-      words[moved] = word.one_older(words[object])
-      words[object] = word.forwarding_to(moved)
-      words[slot] = u64(moved)
-      count += 1
-    }
-  }
-
-  @stats.objects_copied += count
+  object = Address(words[slot])
+  moved = Address(object + distance)
+  words[moved] = word.one_older(words[object])
+  words[object] = word.forwarding_to(moved)
+  words[slot] = u64(moved)
+  @stats.objects_copied += 1
 }

@@ -9,7 +9,7 @@ const clean: u8 = 0
 const marked: u8 = 1
 
 // `start` is the address of the first card. There's a byte for each card, so it can't overflow.
-pub type CardTable { start: Address, marks: List<u8> }
+pub type CardTable { pub readonly start: Address, marks: List<u8> }
 
 pub fn CardTable.new(old_space: Space) -> CardTable {
   marks = List.filled(old_space.capacity().ceil_div(card_words), clean)
@@ -19,15 +19,16 @@ pub fn CardTable.new(old_space: Space) -> CardTable {
 // Notes that a slot in old space points to a young object.
 pub fn CardTable.mark(edit self, slot: Address) { @marks[(slot - @start) / card_words] = marked }
 
-// Calls `scan` with the start and end of each marked card's words, up to the address `top`. The
-// card stays marked if that returns true.
-pub fn CardTable.scan_marked(edit self, top: Address, scan: fn(Address, Address) -> Bool) {
-  cards_in_use = (top - @start).ceil_div(card_words)
-  var next = 0
-  while @marks[next..cards_in_use].find(marked) is some(skipped) {
-    card = next + skipped
-    start = @start + card * card_words
-    if not scan(start, min(start + card_words, top)) { @marks[card] = clean }
-    next = card + 1
-  }
+// Finds the first marked card from the address `from`, which is where a card starts, up to `top`.
+// Cleans it, and returns the start and end of its words.
+pub fn CardTable.take_marked(edit self, from: Address, top: Address) -> (Address, Address)? {
+  claim @start == old @start
+  claim if result is some((start, end)) { from <= start < end <= top }
+
+  first = (from - @start).ceil_div(card_words)
+  card = first + try @marks[first..(top - @start).ceil_div(card_words)].find(marked)
+  @marks[card] = clean
+
+  start = @start + card * card_words
+  (start, min(start + card_words, top))
 }

@@ -5,7 +5,7 @@
 // of the copies, until that makes no more copies. The copies are their own work list, so no other
 // memory is needed.
 
-part bulk
+part bulk, proofs/bulk
 
 import ./cards { CardTable }
 import ./promotion { Promotion }
@@ -37,30 +37,51 @@ pub fn Collection.run(
   first_root: Address,
   roots_end: Address,
 ) {
+  proved require @fits(words) and first_root <= roots_end <= min(@from.start, @survivors.start)
+  proved require cards.start == @old_space.start
+  claim @has_grown_from(old self)
+
   // A collection never touches the real heap.
   claim never allocates
   claim never frees
 
   first_promoted = @old_space.top
   @forward_slots(edit words, first_root, roots_end)
-  cards.scan_marked(first_promoted, (start, end) => {
-    @forward_slots(edit words, start, end)
-    words[start..end].any(value => @survivors.holds(value))
-  })
-
+  @forward_cards(edit words, edit cards, first_promoted)
   @forward_copies(edit words, first_promoted)
 
   // An object that has just been promoted may point to one that's still young.
-  for slot in first_promoted..@old_space.top {
-    if @survivors.holds(words[slot]) { cards.mark(slot) }
-  }
+  @mark_cards(words, edit cards, first_promoted, @old_space.top)
 
   @stats.bytes_promoted = (@old_space.top - first_promoted) * word.bytes_per_word
   @stats.bytes_copied = @survivors.used() * word.bytes_per_word + @stats.bytes_promoted
 }
 
+// Forwards the slots of old space's marked cards, up to the address `top`.
+fn Collection.forward_cards(edit self, edit words: [u64], edit cards: CardTable, top: Address) {
+  proved require @fits(words) and cards.start == @old_space.start <= top <= @old_space.top
+  claim @has_grown_from(old self)
+
+  var next = @old_space.start
+  while cards.take_marked(next, top) is some((start, end)) {
+    @forward_slots(edit words, start, end)
+    @mark_cards(words, edit cards, start, end)
+    next = end
+  }
+}
+
+// Marks the card of each slot in a range of old space that points to a survivor.
+fn Collection.mark_cards(self, words: [u64], edit cards: CardTable, start: Address, end: Address) {
+  for slot in start..end {
+    if @survivors.holds(words[slot]) { cards.mark(slot) }
+  }
+}
+
 // Forwards the slots of the copies in both spaces, and of the copies that doing so makes.
 fn Collection.forward_copies(edit self, edit words: [u64], first_promoted: Address) {
+  proved require @fits(words) and @old_space.start <= first_promoted <= @old_space.top
+  claim @has_grown_from(old self)
+
   var next_survivor = @survivors.start, next_promoted = first_promoted
   while next_survivor < @survivors.top or next_promoted < @old_space.top {
     (survivors_end, promoted_end) = (@survivors.top, @old_space.top)
@@ -72,6 +93,9 @@ fn Collection.forward_copies(edit self, edit words: [u64], first_promoted: Addre
 
 // Forwards each slot in a range of words. Any headers in the range are passed over.
 fn Collection.forward_slots(edit self, edit words: [u64], start: Address, end: Address) {
+  proved require @can_scan(words, start, end)
+  claim @has_grown_from(old self)
+
   match @copying {
     :one_by_one => @forward_one_by_one(edit words, start, end)
     :bulk => @forward_in_bulk(edit words, start, end)
@@ -79,11 +103,29 @@ fn Collection.forward_slots(edit self, edit words: [u64], start: Address, end: A
 }
 
 fn Collection.forward_one_by_one(edit self, edit words: [u64], start: Address, end: Address) {
+  claim @has_grown_from(old self)
+
   for slot in start..end {
-    if @from.holds(words[slot]) {
-      words[slot] = u64(@evacuate(edit words, Address(words[slot])))
-    }
+    if @from.holds(words[slot]) { @forward(edit words, slot) }
   }
+}
+
+// Forwards a slot that points to a young object.
+inline fn Collection.forward(edit self, edit words: [u64], slot: Address) {
+  claim @has_grown_from(old self)
+  claim if (old self).can_join_run((old words)[(old words)[slot]]) {
+    size = Header.unpack((old words)[(old words)[slot]]).words()
+    @survivors.top == old @survivors.top + size
+      and is_forwarded(
+        state_of(old self, old words),
+        state_of(self, words),
+        slot,
+        old @survivors.top,
+        size,
+      )
+  }
+
+  words[slot] = u64(@evacuate(edit words, Address(words[slot])))
 }
 
 // Returns the address of a young object's copy, and makes the copy if this is the first visit.
@@ -134,4 +176,28 @@ fn Collection.copy_to_survivors(
   words[target] = header.pack()
   words[object] = word.forwarding_to(target)
   target
+}
+
+// Nothing has changed but the statistics, and that there may be more copies.
+pub spec fn Collection.has_grown_from(self, before: Collection) -> Bool {
+  @age_limit == before.age_limit
+    and @copying == before.copying
+    and @from == before.from
+    and @survivors.has_grown_from(before.survivors)
+    and @old_space.has_grown_from(before.old_space)
+}
+
+// The slots from `start` to `end` aren't among the objects being copied, or in the room for them.
+spec fn Collection.can_scan(self, words: [u64], start: Int, end: Int) -> Bool {
+  @fits(words)
+    and 0 <= start <= end <= words.size
+    and (end <= @from.start or start >= @from.end)
+    and (end <= @survivors.top or start >= @survivors.end)
+}
+
+// The spaces are all in the heap, and don't overlap.
+pub spec fn Collection.fits(self, words: [u64]) -> Bool {
+  (@from.end <= @survivors.start or @survivors.end <= @from.start)
+    and max(@from.end, @survivors.end) <= @old_space.start
+    and @old_space.end <= words.size
 }

@@ -92,6 +92,12 @@ pub type Heap {
   old_space: Space,
   cards: CardTable,
 }
+  // The spaces have the sizes that were asked for, and are laid out as at the top of this file.
+  claim @young.capacity() == @config.young_words and @idle.capacity() == @config.young_words
+  claim min(@young.start, @idle.start) == first_root + @config.roots
+  claim @young.end == @idle.start or @idle.end == @young.start
+  claim @old_space.start == max(@young.end, @idle.end) and @old_space.end == @words.size
+  claim @old_space.capacity() == @config.old_words and @cards.start == @old_space.start
 
 pub fn Heap.new(config: Config) -> Heap {
   young = Space.new(first_root + config.roots, config.young_words)

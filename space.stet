@@ -40,3 +40,7 @@ pub fn Space.release(edit self, count: Size) {
 
   @top -= count
 }
+
+pub spec fn Space.has_grown_from(self, before: Space) -> Bool {
+  @start == before.start and @end == before.end and @top >= before.top
+}

@@ -55,12 +55,20 @@ pub fn Header.aged(self, limit: AgeLimit) -> Header {
 }
 
 // A packed header whose age is under 3, aged without being taken apart.
-pub fn one_older(header: u64) -> u64 { header + 1 }
+pub fn one_older(header: u64) -> u64 {
+  claim if Header.unpack(header).pack() == header and Header.unpack(header).age < 3 {
+    result == Header { ..Header.unpack(header), age: Header.unpack(header).age + 1 }.pack()
+  }
+
+  header + 1
+}
 
 pub fn is_header(word: u64) -> Bool { header_kind <= word < forwarding_kind }
 
 // Whether this is the header of an object that takes up at most `max_words`, in one comparison.
 pub fn is_header_within(word: u64, max_words: u32) -> Bool {
+  claim result == (Header.unpack(word).pack() == word and Header.unpack(word).words() <= max_words)
+
   word -% header_kind < u64(max_words) << size_shift
 }
 

@@ -37,6 +37,7 @@ fn build_tree(edit heap: Heap, count: Int) -> Object {
 
   node = heap.allocate(1, 3)
   for side, size in [count / 2, (count - 1) / 2] {
+    // allow(deep-input): the count halves at each level.
     if size > 0 {
       heap.set_field(node, side, :object(build_tree(edit heap, size)))
     }
