@@ -14,9 +14,8 @@ const max_run_words = 512
 data Run { source: Address, size: Size, slots_end: Address }
 
 fn Collection.forward_in_bulk(edit self, edit words: [u64], start: Address, end: Address) {
-  proved require @can_scan(words, start, end)
+  proved require @is_sound(words) and @can_scan(words, start, end)
   claim same as Collection.forward_one_by_one
-  claim @has_grown_from(old self)
 
   var slot = start, previous = word.nil
   while slot < end {

@@ -5,9 +5,10 @@
 // of the copies, until that makes no more copies. The copies are their own work list, so no other
 // memory is needed.
 
-part bulk, proofs/bulk
+part bulk, proofs/bulk, proofs/soundness
 
 import ./cards { CardTable }
+import ./image { Image }
 import ./promotion { Promotion }
 import ./space { Space }
 import ./stats { FailedPromotion, Reason, Stats }
@@ -20,6 +21,8 @@ pub type Copying = one_by_one | bulk
 pub data Collection {
   age_limit: AgeLimit,
   copying: Copying,
+  // The roots are the words before this, apart from nil's.
+  roots_end: Address,
   // The young half that's being emptied: the nursery, and the last collection's survivors.
   from: Space,
   // The other half. It's as large as `from`, so there's room even if everything survives.
@@ -28,25 +31,22 @@ pub data Collection {
   stats: Stats = Stats { collections: 1 },
 }
 
-// Copies every young object that can be reached from old space or the roots, which are in the
-// given slots.
-pub fn Collection.run(
-  edit self,
-  edit words: [u64],
-  edit cards: CardTable,
-  first_root: Address,
-  roots_end: Address,
-) {
-  proved require @fits(words) and first_root <= roots_end <= min(@from.start, @survivors.start)
-  proved require cards.start == @old_space.start
+// Copies every young object that can be reached from the roots or old space.
+pub fn Collection.run(edit self, edit words: [u64], edit cards: CardTable) {
+  proved require @fits(words) and @survivors.used() == 0 and @survivors.free() >= @from.used()
+  proved require @stats == Stats { collections: 1 }
+  proved require @image(words, @from).is_sound() and @image(words, @from).is_covered_by(cards)
   claim @has_grown_from(old self)
+  claim @image(words, @survivors).is_sound() and @image(words, @survivors).is_covered_by(cards)
+  claim terminates
 
   // A collection never touches the real heap.
   claim never allocates
   claim never frees
 
+  proof whole_objects_fit(@from, words, @age_limit, @from.start)
   first_promoted = @old_space.top
-  @forward_slots(edit words, first_root, roots_end)
+  @forward_slots(edit words, word.first_address, @roots_end)
   @forward_cards(edit words, edit cards, first_promoted)
   @forward_copies(edit words, first_promoted)
 
@@ -59,11 +59,22 @@ pub fn Collection.run(
 
 // Forwards the slots of old space's marked cards, up to the address `top`.
 fn Collection.forward_cards(edit self, edit words: [u64], edit cards: CardTable, top: Address) {
-  proved require @fits(words) and cards.start == @old_space.start <= top <= @old_space.top
-  claim @has_grown_from(old self)
+  proved require @is_sound(words)
+    and cards.is_for(@old_space)
+    and @old_space.start <= top <= @old_space.top
+  proved require @are_marked(words, cards, top, @old_space.start)
+  claim @is_sound(words) and @has_grown_from(old self) and cards.is_like(old cards)
+  claim @are_marked(words, cards, top, top)
+  claim (old self).keeps_all_but(old words, words, @old_space.start, top)
 
   var next = @old_space.start
-  while cards.take_marked(next, top) is some((start, end)) {
+  loop {
+    invariant @is_sound(words) and @has_grown_from(old self) and cards.is_like(old cards)
+    invariant cards.can_take(next, top) and @are_marked(words, cards, top, next)
+    invariant (old self).keeps_all_but(old words, words, @old_space.start, top)
+    decreases top - next
+
+    (start, end) = cards.take_marked(next, top) else break
     @forward_slots(edit words, start, end)
     @mark_cards(words, edit cards, start, end)
     next = end
@@ -72,6 +83,15 @@ fn Collection.forward_cards(edit self, edit words: [u64], edit cards: CardTable,
 
 // Marks the card of each slot in a range of old space that points to a survivor.
 fn Collection.mark_cards(self, words: [u64], edit cards: CardTable, start: Address, end: Address) {
+  claim cards.is_like(old cards)
+  claim every slot in start..end {
+    if @survivors.holds(words[slot]) { cards.is_marked(slot) }
+  }
+
+  claim every slot: Address {
+    if (old cards).is_marked(slot) { cards.is_marked(slot) }
+  }
+
   for slot in start..end {
     if @survivors.holds(words[slot]) { cards.mark(slot) }
   }
@@ -79,11 +99,24 @@ fn Collection.mark_cards(self, words: [u64], edit cards: CardTable, start: Addre
 
 // Forwards the slots of the copies in both spaces, and of the copies that doing so makes.
 fn Collection.forward_copies(edit self, edit words: [u64], first_promoted: Address) {
-  proved require @fits(words) and @old_space.start <= first_promoted <= @old_space.top
-  claim @has_grown_from(old self)
+  proved require @is_sound(words) and @old_space.start <= first_promoted <= @old_space.top
+  claim @is_sound(words) and @has_grown_from(old self)
+  claim @are_forwarded(words, @survivors.start, @survivors.top)
+  claim @are_forwarded(words, first_promoted, @old_space.top)
+  claim every slot in 1..@roots_end { words[slot] == (old words)[slot] }
+  claim every slot in @old_space.start..first_promoted { words[slot] == (old words)[slot] }
 
   var next_survivor = @survivors.start, next_promoted = first_promoted
   while next_survivor < @survivors.top or next_promoted < @old_space.top {
+    invariant @is_sound(words) and @has_grown_from(old self)
+    invariant @survivors.start <= next_survivor <= @survivors.top
+    invariant first_promoted <= next_promoted <= @old_space.top
+    invariant @are_forwarded(words, @survivors.start, next_survivor)
+    invariant @are_forwarded(words, first_promoted, next_promoted)
+    invariant every slot in 1..@roots_end { words[slot] == (old words)[slot] }
+    invariant every slot in @old_space.start..first_promoted { words[slot] == (old words)[slot] }
+    decreases @survivors.end - next_survivor + @old_space.end - next_promoted
+
     (survivors_end, promoted_end) = (@survivors.top, @old_space.top)
     @forward_slots(edit words, next_survivor, survivors_end)
     @forward_slots(edit words, next_promoted, promoted_end)
@@ -93,8 +126,9 @@ fn Collection.forward_copies(edit self, edit words: [u64], first_promoted: Addre
 
 // Forwards each slot in a range of words. Any headers in the range are passed over.
 fn Collection.forward_slots(edit self, edit words: [u64], start: Address, end: Address) {
-  proved require @can_scan(words, start, end)
-  claim @has_grown_from(old self)
+  proved require @is_sound(words) and @can_scan(words, start, end)
+  claim @is_sound(words) and @has_grown_from(old self)
+  claim @are_forwarded(words, start, end) and (old self).keeps_all_but(old words, words, start, end)
 
   match @copying {
     :one_by_one => @forward_one_by_one(edit words, start, end)
@@ -103,16 +137,34 @@ fn Collection.forward_slots(edit self, edit words: [u64], start: Address, end: A
 }
 
 fn Collection.forward_one_by_one(edit self, edit words: [u64], start: Address, end: Address) {
-  claim @has_grown_from(old self)
+  proved require @is_sound(words) and @can_scan(words, start, end)
+  claim @is_sound(words) and @has_grown_from(old self)
+  claim @are_forwarded(words, start, end) and (old self).keeps_all_but(old words, words, start, end)
+  claim never panics
 
   for slot in start..end {
-    if @from.holds(words[slot]) { @forward(edit words, slot) }
+    invariant @is_sound(words) and @has_grown_from(old self)
+    invariant @are_forwarded(words, start, slot)
+      and (old self).keeps_all_but(old words, words, start, end)
+
+    if @from.holds(words[slot]) {
+      proof has_room_for(self, words, slot)
+      @forward(edit words, slot)
+    }
   }
 }
 
 // Forwards a slot that points to a young object.
 inline fn Collection.forward(edit self, edit words: [u64], slot: Address) {
   claim @has_grown_from(old self)
+  claim if (old self).is_sound(old words)
+      and (old self).keeps(slot)
+      and @from.holds((old words)[slot]) {
+    @is_sound(words)
+      and not @from.holds(words[slot])
+      and (old self).keeps_all_but(old words, words, slot, slot + 1)
+  }
+
   claim if (old self).can_join_run((old words)[(old words)[slot]]) {
     size = Header.unpack((old words)[(old words)[slot]]).words()
     @survivors.top == old @survivors.top + size
@@ -125,11 +177,16 @@ inline fn Collection.forward(edit self, edit words: [u64], slot: Address) {
       )
   }
 
-  words[slot] = u64(@evacuate(edit words, Address(words[slot])))
+  spec before = state_of(self, words)
+  target = u64(@evacuate(edit words, Address(words[slot])))
+  proof forwarding_is_sound(before, state_of(self, words), slot, target)
+  words[slot] = target
 }
 
 // Returns the address of a young object's copy, and makes the copy if this is the first visit.
 inline fn Collection.evacuate(edit self, edit words: [u64], object: Address) -> Address {
+  claim is_evacuated(state_of(old self, old words), state_of(self, words), object, result)
+
   if word.is_forwarding(words[object]) { return word.forwarding_address(words[object]) }
 
   header = Header.unpack(words[object]).aged(@age_limit)
@@ -181,23 +238,49 @@ fn Collection.copy_to_survivors(
 // Nothing has changed but the statistics, and that there may be more copies.
 pub spec fn Collection.has_grown_from(self, before: Collection) -> Bool {
   @age_limit == before.age_limit
+    and @roots_end == before.roots_end
     and @copying == before.copying
     and @from == before.from
     and @survivors.has_grown_from(before.survivors)
     and @old_space.has_grown_from(before.old_space)
 }
 
-// The slots from `start` to `end` aren't among the objects being copied, or in the room for them.
+// The slots from `start` to `end` are all in the roots, the survivors or old space.
 spec fn Collection.can_scan(self, words: [u64], start: Int, end: Int) -> Bool {
   @fits(words)
-    and 0 <= start <= end <= words.size
-    and (end <= @from.start or start >= @from.end)
-    and (end <= @survivors.top or start >= @survivors.end)
+    and start <= end
+    and ((0 < start and end <= @roots_end)
+      or (@survivors.start <= start and end <= @survivors.top)
+      or (@old_space.start <= start and end <= @old_space.top))
+}
+
+spec fn Collection.are_forwarded(self, words: [u64], start: Int, end: Int) -> Bool {
+  0 <= start and end <= words.size and every slot in start..end { not @from.holds(words[slot]) }
+}
+
+spec fn Collection.keeps_all_but(self, before: [u64], after: [u64], start: Int, end: Int) -> Bool {
+  after.size == before.size and every address, value in before {
+    if @keeps(address) and not start <= address < end { after[address] == value }
+  }
+}
+
+// In old space up to `top`, the slots before `next` are forwarded, and any that points to a young
+// object or its copy is on a marked card.
+spec fn Collection.are_marked(self, words: [u64], cards: CardTable, top: Int, next: Int) -> Bool {
+  top <= words.size and every slot in @old_space.start..top {
+    (if @from.holds(words[slot]) { slot >= next and cards.is_marked(slot) })
+      and if @survivors.start <= words[slot] < @survivors.end { cards.is_marked(slot) }
+  }
+}
+
+pub spec fn Collection.image(self, words: [u64], young: Space) -> Image {
+  Image { words, roots_end: @roots_end, young, old_space: @old_space, age_limit: @age_limit }
 }
 
 // The spaces are all in the heap, and don't overlap.
 pub spec fn Collection.fits(self, words: [u64]) -> Bool {
-  (@from.end <= @survivors.start or @survivors.end <= @from.start)
+  0 < @roots_end <= min(@from.start, @survivors.start)
+    and (@from.end <= @survivors.start or @survivors.end <= @from.start)
     and max(@from.end, @survivors.end) <= @old_space.start
     and @old_space.end <= words.size
 }

@@ -19,7 +19,15 @@ fn first_run(slots: [u64], objects: [u64]) -> (Int, Int)? {
   survivors = Space.new(from.end, objects.size)
   old_space = Space.new(survivors.end, 0)
 
-  collection = Collection { age_limit: 3, copying: :bulk, from, survivors, old_space }
+  collection = Collection {
+    age_limit: 3,
+    copying: :bulk,
+    roots_end: objects_start,
+    from,
+    survivors,
+    old_space,
+  }
+
   run = try collection.find_run(words, 0, slots.size)
   (run.size, run.slots_end)
 }

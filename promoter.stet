@@ -9,6 +9,7 @@ pub module
 
 import ./cards { CardTable }
 import ./collector { Collection }
+import ./image { Image }
 import ./space { Space }
 import ./stats
 import ./word
@@ -76,8 +77,7 @@ Problem is Shown {
   }
 }
 
-// Address 0 is nil, so nothing is kept there.
-const first_root = 1
+const first_root = word.first_address
 
 pub type Heap {
   pub readonly config: Config,
@@ -97,7 +97,18 @@ pub type Heap {
   claim min(@young.start, @idle.start) == first_root + @config.roots
   claim @young.end == @idle.start or @idle.end == @young.start
   claim @old_space.start == max(@young.end, @idle.end) and @old_space.end == @words.size
-  claim @old_space.capacity() == @config.old_words and @cards.start == @old_space.start
+  claim @old_space.capacity() == @config.old_words
+  claim @image().is_sound() and @image().is_covered_by(@cards)
+
+spec fn Heap.image(self) -> Image {
+  Image {
+    words: @words,
+    roots_end: first_root + @config.roots,
+    young: @young,
+    old_space: @old_space,
+    age_limit: @config.age_limit,
+  }
+}
 
 pub fn Heap.new(config: Config) -> Heap {
   young = Space.new(first_root + config.roots, config.young_words)
@@ -137,12 +148,13 @@ pub fn Heap.collect(edit self) -> Stats {
   var collection = Collection {
     age_limit: @config.age_limit,
     copying: @config.copying,
+    roots_end: first_root + @config.roots,
     from: @young,
     survivors: Space.new(@idle.start, @idle.capacity()),
     old_space: @old_space,
   }
 
-  collection.run(edit @words, edit @cards, first_root, first_root + @config.roots)
+  collection.run(edit @words, edit @cards)
 
   @idle = collection.from
   @young = collection.survivors

@@ -44,3 +44,12 @@ pub fn Stats.add(edit self, later: Stats) {
   @undone_larger_than_old_space += later.undone_larger_than_old_space
   @last_failure = later.last_failure else @last_failure
 }
+
+// No count is negative, and each promotion, whether or not it's undone, ends in a copy.
+internal spec fn Stats.are_consistent(self) -> Bool {
+  @objects_promoted >= 0
+    and @undone_old_space_full >= 0
+    and @undone_larger_than_old_space >= 0
+    and @objects_promoted + @undone_old_space_full + @undone_larger_than_old_space
+      <= @objects_copied
+}

@@ -18,6 +18,9 @@ const tag_shift = 2
 const size_shift = 10
 
 pub const nil: u64 = 0
+
+// Address 0 is nil, so nothing is kept there.
+pub const first_address = 1
 pub const bytes_per_word = 8
 
 // The index of a word. The largest heap has far fewer than this.
@@ -83,6 +86,36 @@ pub fn forwarding_address(word: u64) -> Address {
 }
 
 pub fn pack_number(number: Number) -> u64 { number_kind + u64(number + number_bias) }
+
+// The rest of these tests and parts are for claims. A value is what a field or a root may hold.
+pub spec fn is_value(word: u64) -> Bool { word < header_kind }
+
+pub spec fn is_pointer(word: u64) -> Bool { nil < word < number_kind }
+
+pub spec fn target_of(forwarding: u64) -> Int { forwarding - forwarding_kind }
+
+pub spec fn words_of(header: u64) -> Int {
+  opaque
+
+  claim 1 <= result <= 1 << 32
+
+  Header.unpack(header).words()
+}
+
+pub spec fn age_of(header: u64) -> Int {
+  opaque
+
+  Header.unpack(header).age
+}
+
+pub spec fn aged(header: u64, limit: AgeLimit) -> u64 {
+  opaque
+
+  claim is_header(result) and words_of(result) == words_of(header)
+  claim age_of(result) == min(age_of(header) + 1, limit)
+
+  Header.unpack(header).aged(limit).pack()
+}
 
 // A word, taken apart. The collector works on the bits, and this is for everything else.
 pub type Word = nil | pointer(Address) | number(Number) | header(Header) | forwarding(Address)

@@ -1,0 +1,219 @@
+// Why a collection leaves every object whole, and every pointer leading to one.
+
+part of collector
+
+// Whether an address is in a root, a copy or an old object, which all outlast the collection.
+spec fn Collection.keeps(self, address: Int) -> Bool {
+  0 < address < @roots_end or @survivors.has(address) or @old_space.has(address)
+}
+
+spec fn Collection.is_kept_object(self, words: [u64], address: Int) -> Bool {
+  (@survivors.has(address) or @old_space.has(address))
+    and address < words.size
+    and word.is_header(words[address])
+}
+
+// A pointer leads to an object, or to the forwarding pointer that has replaced a young object's
+// header. A forwarding pointer leads straight to an object.
+spec fn Collection.has_sound_pointers(self, words: [u64]) -> Bool {
+  every address, value in words {
+    if @keeps(address) or @from.has(address) {
+      (if word.is_pointer(value) {
+        @is_kept_object(words, Int(value))
+          or (@from.holds(value) and value < words.size and not word.is_value(words[value]))
+      })
+        and if word.is_forwarding(value) {
+          @from.has(address) and @is_kept_object(words, word.target_of(value))
+        }
+    }
+  }
+}
+
+// The size of the objects in a range that haven't been forwarded.
+spec fn words_waiting(words: [u64], start: Int, end: Int) -> Int {
+  decreases end - start
+  claim result >= 0
+
+  if start >= end or not 0 <= start < words.size { return 0 }
+  size = if word.is_header(words[start]) { word.words_of(words[start]) } else { 0 }
+  size + words_waiting(words, start + 1, end)
+}
+
+// The young objects that have no copy yet would all fit in the survivor space, and no count can
+// overflow.
+spec fn Collection.has_room(self, words: [u64]) -> Bool {
+  waiting = words_waiting(words, @from.start, @from.top)
+  waiting <= @survivors.free()
+    and @stats.objects_copied + waiting <= @from.used()
+    and @stats.are_consistent()
+}
+
+// What holds between one slot and the next.
+spec fn Collection.is_sound(self, words: [u64]) -> Bool {
+  @fits(words)
+    and @from.has_whole_objects(words, @age_limit)
+    and @survivors.has_whole_objects(words, @age_limit)
+    and @old_space.has_whole_objects(words, @age_limit)
+    and @has_sound_pointers(words)
+    and @has_room(words)
+}
+
+// The young object has been copied to `target`, which was the first free word of the survivor space
+// or of old space. Its header has been aged there, and replaced by a forwarding pointer.
+spec fn is_moved(before: State, after: State, object: Int, target: Int) -> Bool {
+  (earlier, later) = (before.collection, after.collection)
+  header = before.words.get(object) else word.nil
+  size = word.words_of(header)
+  later.has_grown_from(earlier)
+    and earlier.from.has(object)
+    and word.is_header(header)
+    and object + size <= before.words.size
+    and after.words.size == before.words.size
+    and ((target == earlier.survivors.top
+        and later.survivors.top == target + size
+        and later.old_space == earlier.old_space)
+      or (target == earlier.old_space.top
+        and later.old_space.top == target + size
+        and later.survivors == earlier.survivors))
+    and later.stats.objects_copied == earlier.stats.objects_copied + 1
+    and later.stats.are_consistent()
+    and every address, value in after.words {
+      if address == object {
+        word.is_forwarding(value) and word.target_of(value) == target
+      } else if address == target {
+        value == word.aged(header, earlier.age_limit)
+      } else if target < address < target + size {
+        value == before.words[address - target + object]
+      } else if earlier.keeps(address) or earlier.from.has(address) {
+        value == before.words[address]
+      } else {
+        true
+      }
+    }
+}
+
+proof fn whole_objects_fit(space: Space, words: [u64], limit: AgeLimit, start: Int) {
+  require space.has_whole_objects(words, limit) and space.start <= start <= space.top
+  decreases space.top - start
+  claim words_waiting(words, start, space.top) <= space.top - start
+
+  if start == space.top { return }
+  next = start + if word.is_header(words[start]) { word.words_of(words[start]) } else { 1 }
+  prove every field in start + 1..next + 1 {
+    words_waiting(words, field, space.top) == words_waiting(words, start + 1, space.top)
+  }
+
+  whole_objects_fit(space, words, limit, next)
+}
+
+// If only the header at `object` has gone from a range, then only its object has stopped waiting.
+proof fn one_stops_waiting(before: [u64], after: [u64], start: Int, end: Int, object: Int) {
+  require 0 <= start <= end <= before.size and after.size == before.size
+  require every address in start..end {
+    if address == object {
+      word.is_header(before[address]) and not word.is_header(after[address])
+    } else {
+      after[address] == before[address]
+    }
+  }
+
+  decreases end - start
+  claim words_waiting(after, start, end)
+    == words_waiting(before, start, end)
+      - if start <= object < end { word.words_of(before[object]) } else { 0 }
+
+  if start < end { one_stops_waiting(before, after, start + 1, end, object) }
+}
+
+proof fn each_waits(words: [u64], start: Int, end: Int, object: Int) {
+  require 0 <= start <= object < end <= words.size and word.is_header(words[object])
+  decreases end - start
+  claim word.words_of(words[object]) <= words_waiting(words, start, end)
+
+  if start < object { each_waits(words, start + 1, end, object) }
+}
+
+proof fn moving_is_sound(before: State, after: State, object: Int, target: Int) {
+  require before.collection.is_sound(before.words) and is_moved(before, after, object, target)
+  claim after.collection.is_sound(after.words)
+
+  (collection, words) = (after.collection, after.words)
+  prove object + word.words_of(before.words[object]) <= collection.from.top
+  one_stops_waiting(before.words, words, collection.from.start, collection.from.top, object)
+  prove collection.has_room(words)
+  prove collection.from.has_whole_objects(words, collection.age_limit)
+  prove collection.survivors.has_whole_objects(words, collection.age_limit)
+  prove collection.old_space.has_whole_objects(words, collection.age_limit)
+  prove collection.has_sound_pointers(words)
+}
+
+proof fn pointing_is_sound(collection: Collection, words: [u64], slot: Int, target: u64) {
+  require collection.is_sound(words)
+    and collection.keeps(slot)
+    and collection.from.holds(words[slot])
+  require collection.is_kept_object(words, Int(target))
+  claim collection.is_sound(words.with_item_at(slot, target))
+
+  after = words.with_item_at(slot, target)
+  one_stops_waiting(words, after, collection.from.start, collection.from.top, slot)
+  prove collection.has_room(after)
+  prove collection.from.has_whole_objects(after, collection.age_limit)
+  prove collection.survivors.has_whole_objects(after, collection.age_limit)
+  prove collection.old_space.has_whole_objects(after, collection.age_limit)
+  prove collection.has_sound_pointers(after)
+}
+
+// The young object's copy is at `target`, and was either just made or there already.
+spec fn is_evacuated(before: State, after: State, object: Int, target: Int) -> Bool {
+  first = before.words.get(object) else word.nil
+  if word.is_forwarding(first) { return after == before and target == word.target_of(first) }
+  if before.collection.is_sound(before.words)
+      and before.collection.from.has(object)
+      and word.is_header(first) {
+    is_moved(before, after, object, target)
+  } else {
+    true
+  }
+}
+
+proof fn has_room_for(collection: Collection, words: [u64], slot: Int) {
+  require collection.is_sound(words)
+    and collection.keeps(slot)
+    and collection.from.holds(words[slot])
+  claim {
+    object = Int(words[slot])
+    if word.is_forwarding(words[object]) {
+      word.target_of(words[object]) < collection.old_space.end
+    } else {
+      size = Header.unpack(words[object]).words()
+      size <= collection.survivors.free() and object + size <= collection.from.top
+    }
+  }
+
+  object = Int(words[slot])
+  if word.is_header(words[object]) {
+    each_waits(words, collection.from.start, collection.from.top, object)
+  }
+}
+
+proof fn forwarding_is_sound(before: State, after: State, slot: Int, target: u64) {
+  require 0 <= slot < before.words.size
+    and is_evacuated(before, after, Int(before.words[slot]), Int(target))
+  claim if before.collection.is_sound(before.words)
+      and before.collection.keeps(slot)
+      and before.collection.from.holds(before.words[slot]) {
+    words = after.words.with_item_at(slot, target)
+    after.words.size == before.words.size
+      and after.collection.is_sound(words)
+      and not after.collection.from.holds(target)
+      and before.collection.keeps_all_but(before.words, words, slot, slot + 1)
+  }
+
+  if before.collection.is_sound(before.words)
+      and before.collection.keeps(slot)
+      and before.collection.from.holds(before.words[slot]) {
+    object = Int(before.words[slot])
+    if word.is_header(before.words[object]) { moving_is_sound(before, after, object, Int(target)) }
+    pointing_is_sound(after.collection, after.words, slot, target)
+  }
+}
