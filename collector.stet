@@ -5,10 +5,10 @@
 // of the copies, until that makes no more copies. The copies are their own work list, so no other
 // memory is needed.
 
-part bulk, proofs/bulk, proofs/soundness
+part bulk, proofs/bulk, proofs/copies, proofs/soundness
 
 import ./cards { CardTable }
-import ./image { Image }
+import ./image { Image, words_waiting }
 import ./promotion { Promotion }
 import ./space { Space }
 import ./stats { FailedPromotion, Reason, Stats }
@@ -38,6 +38,9 @@ pub fn Collection.run(edit self, edit words: [u64], edit cards: CardTable) {
   proved require @image(words, @from).is_sound() and @image(words, @from).is_covered_by(cards)
   claim @has_grown_from(old self)
   claim @image(words, @survivors).is_sound() and @image(words, @survivors).is_covered_by(cards)
+  claim @image(words, @survivors).is_collection_of((old self).image(old words, @from))
+  claim @stats.bytes_promoted == (@old_space.used() - old @old_space.used()) * 8
+  claim @stats.bytes_copied == @survivors.used() * 8 + @stats.bytes_promoted
   claim terminates
 
   // A collection never touches the real heap.
@@ -45,10 +48,14 @@ pub fn Collection.run(edit self, edit words: [u64], edit cards: CardTable) {
   claim never frees
 
   proof whole_objects_fit(@from, words, @age_limit, @from.start)
+  spec before = @image(words, @from)
+  prove @is_faithful(words, before)
+
   first_promoted = @old_space.top
   @forward_slots(edit words, word.first_address, @roots_end)
   @forward_cards(edit words, edit cards, first_promoted)
   @forward_copies(edit words, first_promoted)
+  proof finishing_is_faithful(self, words, before)
 
   // An object that has just been promoted may point to one that's still young.
   @mark_cards(words, edit cards, first_promoted, @old_space.top)
@@ -63,12 +70,14 @@ fn Collection.forward_cards(edit self, edit words: [u64], edit cards: CardTable,
     and cards.is_for(@old_space)
     and @old_space.start <= top <= @old_space.top
   proved require @are_marked(words, cards, top, @old_space.start)
+  claim @stays_faithful(words, old self, old words)
   claim @is_sound(words) and @has_grown_from(old self) and cards.is_like(old cards)
   claim @are_marked(words, cards, top, top)
   claim (old self).keeps_all_but(old words, words, @old_space.start, top)
 
   var next = @old_space.start
   loop {
+    invariant @stays_faithful(words, old self, old words)
     invariant @is_sound(words) and @has_grown_from(old self) and cards.is_like(old cards)
     invariant cards.can_take(next, top) and @are_marked(words, cards, top, next)
     invariant (old self).keeps_all_but(old words, words, @old_space.start, top)
@@ -100,6 +109,7 @@ fn Collection.mark_cards(self, words: [u64], edit cards: CardTable, start: Addre
 // Forwards the slots of the copies in both spaces, and of the copies that doing so makes.
 fn Collection.forward_copies(edit self, edit words: [u64], first_promoted: Address) {
   proved require @is_sound(words) and @old_space.start <= first_promoted <= @old_space.top
+  claim @stays_faithful(words, old self, old words)
   claim @is_sound(words) and @has_grown_from(old self)
   claim @are_forwarded(words, @survivors.start, @survivors.top)
   claim @are_forwarded(words, first_promoted, @old_space.top)
@@ -108,6 +118,7 @@ fn Collection.forward_copies(edit self, edit words: [u64], first_promoted: Addre
 
   var next_survivor = @survivors.start, next_promoted = first_promoted
   while next_survivor < @survivors.top or next_promoted < @old_space.top {
+    invariant @stays_faithful(words, old self, old words)
     invariant @is_sound(words) and @has_grown_from(old self)
     invariant @survivors.start <= next_survivor <= @survivors.top
     invariant first_promoted <= next_promoted <= @old_space.top
@@ -127,6 +138,7 @@ fn Collection.forward_copies(edit self, edit words: [u64], first_promoted: Addre
 // Forwards each slot in a range of words. Any headers in the range are passed over.
 fn Collection.forward_slots(edit self, edit words: [u64], start: Address, end: Address) {
   proved require @is_sound(words) and @can_scan(words, start, end)
+  claim @stays_faithful(words, old self, old words)
   claim @is_sound(words) and @has_grown_from(old self)
   claim @are_forwarded(words, start, end) and (old self).keeps_all_but(old words, words, start, end)
 
@@ -138,12 +150,15 @@ fn Collection.forward_slots(edit self, edit words: [u64], start: Address, end: A
 
 fn Collection.forward_one_by_one(edit self, edit words: [u64], start: Address, end: Address) {
   proved require @is_sound(words) and @can_scan(words, start, end)
+  claim @stays_faithful(words, old self, old words)
   claim @is_sound(words) and @has_grown_from(old self)
   claim @are_forwarded(words, start, end) and (old self).keeps_all_but(old words, words, start, end)
   claim never panics
+  claim terminates
 
   for slot in start..end {
-    invariant @is_sound(words) and @has_grown_from(old self)
+    invariant @stays_faithful(words, old self, old words)
+    invariant @is_sound(words) and @has_grown_from(old self) and @can_scan(words, start, end)
     invariant @are_forwarded(words, start, slot)
       and (old self).keeps_all_but(old words, words, start, end)
 
@@ -156,13 +171,14 @@ fn Collection.forward_one_by_one(edit self, edit words: [u64], start: Address, e
 
 // Forwards a slot that points to a young object.
 inline fn Collection.forward(edit self, edit words: [u64], slot: Address) {
-  claim @has_grown_from(old self)
+  claim @has_grown_from(old self) and words.size == old words.size
   claim if (old self).is_sound(old words)
       and (old self).keeps(slot)
       and @from.holds((old words)[slot]) {
     @is_sound(words)
       and not @from.holds(words[slot])
       and (old self).keeps_all_but(old words, words, slot, slot + 1)
+      and @stays_faithful(words, old self, old words)
   }
 
   claim if (old self).can_join_run((old words)[(old words)[slot]]) {
@@ -199,7 +215,12 @@ inline fn Collection.evacuate(edit self, edit words: [u64], object: Address) -> 
 }
 
 // Returns the object's address in old space, or none if the promotion had to be undone.
-fn Collection.promote(edit self, edit words: [u64], object: Address, header: Header) -> Address? {
+inline fn Collection.promote(
+  edit self,
+  edit words: [u64],
+  object: Address,
+  header: Header,
+) -> Address? {
   promotion = Promotion.begin(edit words, edit @old_space, object, header)
   if promotion.is_whole() {
     @stats.objects_promoted += 1
@@ -222,7 +243,7 @@ fn failure_of(header: Header, old_space: Space) -> FailedPromotion {
   FailedPromotion { reason, tag: header.tag, words_needed, words_free: old_space.free() }
 }
 
-fn Collection.copy_to_survivors(
+inline fn Collection.copy_to_survivors(
   edit self,
   edit words: [u64],
   object: Address,

@@ -40,3 +40,112 @@ pub spec fn Image.is_covered_by(self, cards: CardTable) -> Bool {
     if @old_space.has(slot) and @young.holds(value) { cards.is_marked(slot) }
   }
 }
+
+// The size of the objects in a range that haven't been forwarded.
+pub spec fn words_waiting(words: [u64], start: Int, end: Int) -> Int {
+  decreases end - start
+  claim result >= 0
+
+  if start >= end or not 0 <= start < words.size { return 0 }
+  size = if word.is_header(words[start]) { word.words_of(words[start]) } else { 0 }
+  size + words_waiting(words, start + 1, end)
+}
+
+// This is what a collection makes of the heap `before`.
+pub spec fn Image.is_collection_of(self, before: Image) -> Bool {
+  @is_copy_of(before, false) and @has_one_copy_of_each(before)
+}
+
+// The roots, the old objects and each copy hold what they did, but that a pointer to a young object
+// now points to its copy. Until a collection is over, such a pointer may still be as it was.
+pub spec fn Image.is_copy_of(self, before: Image, may_lag: Bool) -> Bool {
+  @words.size == before.words.size
+    and before.young.top <= @words.size
+    and (every slot, value in before.words {
+      if 0 < slot < before.roots_end or before.old_space.has(slot) {
+        @is_updated(before, value, @words[slot], may_lag)
+      }
+    })
+    and every object in before.young.start..before.young.top {
+      if word.is_forwarding(@words[object]) {
+        @has_copy_at(before, object, word.target_of(@words[object]), may_lag)
+      } else {
+        @words[object] == before.words[object]
+      }
+    }
+}
+
+pub spec fn Image.is_updated(self, before: Image, was: u64, now: u64, may_lag: Bool) -> Bool {
+  if not before.young.holds(was) { return now == was }
+  first = @words.get(was) else word.nil
+  (word.is_forwarding(first) and now == word.target_of(first)) or (may_lag and now == was)
+}
+
+// The copy is in room that was free, is one older, and has the object's tag, size and fields.
+pub spec fn Image.has_copy_at(
+  self,
+  before: Image,
+  object: Int,
+  target: Int,
+  may_lag: Bool,
+) -> Bool {
+  header = before.words.get(object) else word.nil
+  size = word.words_of(header)
+  word.is_header(header)
+    and 0 <= object
+    and object + size <= before.words.size
+    and target + size <= @words.size
+    and ((@young.start <= target and target + size <= @young.top)
+      or (before.old_space.top <= target and target + size <= @old_space.top))
+    and @words[target] == word.aged(header, @age_limit)
+    and every field in target + 1..target + size {
+      @is_updated(before, before.words[field - target + object], @words[field], may_lag)
+    }
+}
+
+// No two objects share a copy, and the copies take up all the room that the collection has used.
+pub spec fn Image.has_one_copy_of_each(self, before: Image) -> Bool {
+  (start, top) = (before.young.start, before.young.top)
+  top <= @words.size
+    and (every a in start..top {
+      every b in start..a {
+        if word.is_forwarding(@words[a]) { @words[a] != @words[b] }
+      }
+    })
+    and @young.used() + @old_space.top - before.old_space.top
+      == words_waiting(before.words, start, top) - words_waiting(@words, start, top)
+}
+
+// A path is a list of slots. It starts in a root or in old space, and goes on each time to a field
+// of the object that the last slot points to.
+pub spec fn Image.is_path(self, slots: [Int]) -> Bool {
+  every step, slot in slots {
+    0 < slot < @words.size
+      and if step == 0 {
+        slot < @roots_end or @old_space.has(slot)
+      } else {
+        object = Int(@words.get(slots[step - 1]) else word.nil)
+        @is_object(object) and object < slot < object + word.words_of(@words[object])
+      }
+  }
+}
+
+// Every young object that could be reached has a copy.
+pub proof fn nothing_reachable_is_lost(before: Image, after: Image, path: [Int]) {
+  require before.is_sound() and after.is_collection_of(before) and before.is_path(path)
+  claim if path.last() is some(slot) and before.young.holds(before.words[slot]) {
+    object = Int(before.words[slot])
+    word.is_forwarding(after.words[object])
+      and after.has_copy_at(before, object, word.target_of(after.words[object]), false)
+  }
+
+  if path.size > 1 {
+    nothing_reachable_is_lost(before, after, path[..path.size - 1])
+    slot = path[path.size - 1]
+    parent = Int(before.words[path[path.size - 2]])
+    if before.young.has(parent) {
+      field = word.target_of(after.words[parent]) + slot - parent
+      prove after.is_updated(before, before.words[slot], after.words[field], false)
+    }
+  }
+}

@@ -141,6 +141,12 @@ pub fn Heap.allocate(edit self, tag: u8, size: u32) -> Object fails Problem {
 
 // Runs a minor collection, and returns what it did.
 pub fn Heap.collect(edit self) -> Stats {
+  claim @image().is_collection_of((old self).image())
+  claim @idle == old @young and @config == old @config
+  claim result.bytes_promoted == (@old_space.used() - old @old_space.used()) * 8
+  claim result.bytes_copied == @young.used() * 8 + result.bytes_promoted
+  claim terminates
+
   // A collection never touches the real heap.
   claim never allocates
   claim never frees

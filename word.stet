@@ -79,7 +79,7 @@ pub fn is_forwarding(word: u64) -> Bool { word >= forwarding_kind }
 
 pub fn forwarding_to(address: Address) -> u64 { forwarding_kind + u64(address) }
 
-pub fn forwarding_address(word: u64) -> Address {
+pub inline fn forwarding_address(word: u64) -> Address {
   require is_forwarding(word)
 
   Address(word - forwarding_kind)

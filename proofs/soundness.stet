@@ -29,16 +29,6 @@ spec fn Collection.has_sound_pointers(self, words: [u64]) -> Bool {
   }
 }
 
-// The size of the objects in a range that haven't been forwarded.
-spec fn words_waiting(words: [u64], start: Int, end: Int) -> Int {
-  decreases end - start
-  claim result >= 0
-
-  if start >= end or not 0 <= start < words.size { return 0 }
-  size = if word.is_header(words[start]) { word.words_of(words[start]) } else { 0 }
-  size + words_waiting(words, start + 1, end)
-}
-
 // The young objects that have no copy yet would all fit in the survivor space, and no count can
 // overflow.
 spec fn Collection.has_room(self, words: [u64]) -> Bool {
@@ -50,6 +40,8 @@ spec fn Collection.has_room(self, words: [u64]) -> Bool {
 
 // What holds between one slot and the next.
 spec fn Collection.is_sound(self, words: [u64]) -> Bool {
+  opaque
+
   @fits(words)
     and @from.has_whole_objects(words, @age_limit)
     and @survivors.has_whole_objects(words, @age_limit)
@@ -151,7 +143,7 @@ proof fn pointing_is_sound(collection: Collection, words: [u64], slot: Int, targ
   require collection.is_sound(words)
     and collection.keeps(slot)
     and collection.from.holds(words[slot])
-  require collection.is_kept_object(words, Int(target))
+  require word.is_forwarding(words[words[slot]]) and target == word.target_of(words[words[slot]])
   claim collection.is_sound(words.with_item_at(slot, target))
 
   after = words.with_item_at(slot, target)
@@ -176,18 +168,16 @@ spec fn is_evacuated(before: State, after: State, object: Int, target: Int) -> B
   }
 }
 
+// Forwarding the slot can't fail.
 proof fn has_room_for(collection: Collection, words: [u64], slot: Int) {
-  require collection.is_sound(words)
-    and collection.keeps(slot)
-    and collection.from.holds(words[slot])
-  claim {
-    object = Int(words[slot])
-    if word.is_forwarding(words[object]) {
-      word.target_of(words[object]) < collection.old_space.end
-    } else {
-      size = Header.unpack(words[object]).words()
-      size <= collection.survivors.free() and object + size <= collection.from.top
-    }
+  require collection.is_sound(words) and collection.keeps(slot)
+  require collection.from.holds(words[slot])
+  claim collection.stats.are_consistent() and collection.stats.objects_copied < 1 << 49
+  claim if word.is_forwarding(words[words[slot]]) {
+    word.target_of(words[words[slot]]) < collection.old_space.end
+  } else {
+    size = Header.unpack(words[words[slot]]).words()
+    size <= collection.survivors.free() and words[slot] + size <= collection.from.top
   }
 
   object = Int(words[slot])
@@ -198,22 +188,35 @@ proof fn has_room_for(collection: Collection, words: [u64], slot: Int) {
 
 proof fn forwarding_is_sound(before: State, after: State, slot: Int, target: u64) {
   require 0 <= slot < before.words.size
-    and is_evacuated(before, after, Int(before.words[slot]), Int(target))
+  require is_evacuated(before, after, Int(before.words[slot]), Int(target))
   claim if before.collection.is_sound(before.words)
       and before.collection.keeps(slot)
       and before.collection.from.holds(before.words[slot]) {
-    words = after.words.with_item_at(slot, target)
     after.words.size == before.words.size
-      and after.collection.is_sound(words)
       and not after.collection.from.holds(target)
-      and before.collection.keeps_all_but(before.words, words, slot, slot + 1)
+      and after.collection.is_sound(after.words.with_item_at(slot, target))
+      and before.collection.keeps_all_but(before.words, after.words, slot, slot)
+      and after.collection.stays_faithful(
+        after.words.with_item_at(slot, target),
+        before.collection,
+        before.words,
+      )
   }
 
-  if before.collection.is_sound(before.words)
-      and before.collection.keeps(slot)
-      and before.collection.from.holds(before.words[slot]) {
-    object = Int(before.words[slot])
+  (collection, object) = (before.collection, Int(before.words[slot]))
+  if collection.is_sound(before.words) and collection.keeps(slot) and collection.from.has(object) {
     if word.is_header(before.words[object]) { moving_is_sound(before, after, object, Int(target)) }
     pointing_is_sound(after.collection, after.words, slot, target)
+    prove every first: Image {
+      if collection.is_faithful(before.words, first) {
+        after.collection.is_faithful(after.words.with_item_at(slot, target), first)
+      }
+    } by {
+      if word.is_header(before.words[object]) {
+        moving_is_faithful(before, after, object, Int(target), first)
+      }
+
+      pointing_is_faithful(after.collection, after.words, slot, target, first)
+    }
   }
 }

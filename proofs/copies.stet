@@ -1,0 +1,104 @@
+// Why each copy has what its object had.
+
+part of collector
+
+// The heap so far is what copying some of the young objects makes of the heap `first`.
+spec fn Collection.is_faithful(self, words: [u64], first: Image) -> Bool {
+  opaque
+
+  now = @image(words, @survivors)
+  first.young == @from
+    and first.roots_end == @roots_end
+    and @old_space.has_grown_from(first.old_space)
+    and now.is_copy_of(first, true)
+    and now.has_one_copy_of_each(first)
+}
+
+spec fn Collection.stays_faithful(
+  self,
+  words: [u64],
+  earlier: Collection,
+  earlier_words: [u64],
+) -> Bool {
+  every first: Image {
+    if earlier.is_faithful(earlier_words, first) { @is_faithful(words, first) }
+  }
+}
+
+proof fn moving_is_faithful(before: State, after: State, object: Int, target: Int, first: Image) {
+  require before.collection.is_sound(before.words) and is_moved(before, after, object, target)
+  require before.collection.is_faithful(before.words, first)
+  claim after.collection.is_faithful(after.words, first)
+
+  from = before.collection.from
+  earlier = before.collection.image(before.words, before.collection.survivors)
+  later = after.collection.image(after.words, after.collection.survivors)
+  prove object + word.words_of(before.words[object]) <= from.top
+  one_stops_waiting(before.words, after.words, from.start, from.top, object)
+  prove later.has_one_copy_of_each(first)
+
+  prove every field in object..object + word.words_of(before.words[object]) {
+    before.words[field] == first.words[field]
+  }
+
+  prove later.has_copy_at(first, object, target, true)
+  prove every other in from.start..from.top {
+    if word.is_forwarding(before.words[other]) {
+      later.has_copy_at(first, other, word.target_of(before.words[other]), true)
+    }
+  } by {
+    prove earlier.has_copy_at(first, other, word.target_of(before.words[other]), true)
+  }
+
+  prove later.is_copy_of(first, true)
+}
+
+proof fn pointing_is_faithful(
+  collection: Collection,
+  words: [u64],
+  slot: Int,
+  target: u64,
+  first: Image,
+) {
+  require collection.is_sound(words)
+    and collection.keeps(slot)
+    and collection.from.holds(words[slot])
+  require word.is_forwarding(words[words[slot]]) and target == word.target_of(words[words[slot]])
+  require collection.is_faithful(words, first)
+  claim collection.is_faithful(words.with_item_at(slot, target), first)
+
+  from = collection.from
+  earlier = collection.image(words, collection.survivors)
+  later = collection.image(words.with_item_at(slot, target), collection.survivors)
+  one_stops_waiting(words, later.words, from.start, from.top, slot)
+  prove later.has_one_copy_of_each(first)
+
+  prove every object in from.start..from.top {
+    if word.is_forwarding(words[object]) {
+      later.has_copy_at(first, object, word.target_of(words[object]), true)
+    }
+  } by {
+    prove earlier.has_copy_at(first, object, word.target_of(words[object]), true)
+  }
+
+  prove later.is_copy_of(first, true)
+}
+
+// Once every slot is forwarded, none lags.
+proof fn finishing_is_faithful(collection: Collection, words: [u64], first: Image) {
+  require collection.is_sound(words) and collection.is_faithful(words, first)
+  require every slot, value in words {
+    if collection.keeps(slot) { not collection.from.holds(value) }
+  }
+
+  claim collection.image(words, collection.survivors).is_collection_of(first)
+
+  (from, now) = (collection.from, collection.image(words, collection.survivors))
+  prove every object in from.start..from.top {
+    if word.is_forwarding(words[object]) {
+      now.has_copy_at(first, object, word.target_of(words[object]), false)
+    }
+  } by {
+    prove now.has_copy_at(first, object, word.target_of(words[object]), true)
+  }
+}
