@@ -23,10 +23,12 @@ pub spec fn Image.is_object(self, address: Int) -> Bool {
     and word.is_header(@words[address])
 }
 
-// Each object is whole and within the age limit, and each pointer leads straight to an object.
+// Each object is whole and within the age limit, each pointer leads straight to an object, and old
+// space has no trace of a promotion that was undone.
 pub spec fn Image.is_sound(self) -> Bool {
   @young.has_whole_objects(@words, @age_limit)
     and @old_space.has_whole_objects(@words, @age_limit)
+    and @old_space.is_clean(@words)
     and every address, value in @words {
       if @is_in_use(address) {
         not word.is_forwarding(value) and if word.is_pointer(value) { @is_object(Int(value)) }
@@ -81,7 +83,7 @@ pub spec fn Image.is_updated(self, before: Image, was: u64, now: u64, may_lag: B
   (word.is_forwarding(first) and now == word.target_of(first)) or (may_lag and now == was)
 }
 
-// The copy is in room that was free, is one older, and has the object's tag, size and fields.
+// The copy is one older, and has the object's tag, size and fields.
 pub spec fn Image.has_copy_at(
   self,
   before: Image,
@@ -95,12 +97,23 @@ pub spec fn Image.has_copy_at(
     and 0 <= object
     and object + size <= before.words.size
     and target + size <= @words.size
-    and ((@young.start <= target and target + size <= @young.top)
-      or (before.old_space.top <= target and target + size <= @old_space.top))
+    and @is_right_place(before, header, target)
     and @words[target] == word.aged(header, @age_limit)
     and every field in target + 1..target + size {
       @is_updated(before, before.words[field - target + object], @words[field], may_lag)
     }
+}
+
+// An object is promoted if it has reached the age limit. It stays with the survivors if it hasn't,
+// or if old space has no room for it.
+pub spec fn Image.is_right_place(self, before: Image, header: u64, target: Int) -> Bool {
+  size = word.words_of(header)
+  is_due = word.age_of(header) + 1 >= @age_limit
+  if @young.has(target) {
+    target + size <= @young.top and (not is_due or size > @old_space.free())
+  } else {
+    before.old_space.top <= target and target + size <= @old_space.top and is_due
+  }
 }
 
 // No two objects share a copy, and the copies take up all the room that the collection has used.

@@ -190,6 +190,8 @@ pub fn Heap.place_of(self, object: Object) -> Place fails Problem {
 }
 
 pub fn Heap.words_in(self, place: Place) -> Int {
+  claim if place == :old_space { result == @old_space.used() <= @config.old_words }
+
   match place {
     :nursery => @young.top - @nursery_start
     :survivor_space => @nursery_start - @young.start
@@ -198,6 +200,10 @@ pub fn Heap.words_in(self, place: Place) -> Int {
 }
 
 pub fn Heap.header(self, object: Object) -> Header fails Problem {
+  claim if succeeds {
+    result == Header.unpack(@words[object.address]) and result.age <= @config.age_limit
+  }
+
   Header.unpack(@words[@address_of(object)])
 }
 

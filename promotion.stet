@@ -31,6 +31,8 @@ pub fn Promotion.is_whole(self) -> Bool { @copied == @header.words() }
 // Installs the forwarding pointer, and returns the object's new address.
 pub fn Promotion.commit(take self, edit words: [u64]) -> Address {
   proved require @is_whole()
+  claim word.is_forwarding(words[@object]) and word.target_of(words[@object]) == @target
+  claim result == @target
 
   Promotion { object, header, target, .. } = take self
   words[target] = header.pack()
@@ -42,6 +44,8 @@ pub fn Promotion.commit(take self, edit words: [u64]) -> Address {
 pub fn Promotion.undo(take self, edit words: [u64], edit old_space: Space) {
   // Only the latest reservation can be given back.
   proved require old_space.top == @target + @copied
+  claim old_space.top == @target
+  claim every address in @target..@target + @copied { words[address] == word.nil }
 
   Promotion { target, copied, .. } = take self
   words[target..target + copied].fill(word.nil)

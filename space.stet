@@ -58,3 +58,8 @@ pub spec fn Space.has_whole_objects(self, words: [u64], age_limit: AgeLimit) -> 
     }
   }
 }
+
+// The free words are all nil.
+pub spec fn Space.is_clean(self, words: [u64]) -> Bool {
+  @end <= words.size and every address in @top..@end { words[address] == word.nil }
+}

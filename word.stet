@@ -53,6 +53,8 @@ pub fn Header.words(self) -> Int { Int(@size) + 1 }
 // The header of an object that has survived one more collection.
 pub fn Header.aged(self, limit: AgeLimit) -> Header {
   claim result.age <= limit
+  claim result.age == if @age < limit { @age + 1 } else { limit }
+  claim result.tag == @tag and result.size == @size
 
   Header { ..self, age: min(@age + 1, limit) }
 }

@@ -46,27 +46,27 @@ spec fn Collection.is_sound(self, words: [u64]) -> Bool {
     and @from.has_whole_objects(words, @age_limit)
     and @survivors.has_whole_objects(words, @age_limit)
     and @old_space.has_whole_objects(words, @age_limit)
+    and @old_space.is_clean(words)
     and @has_sound_pointers(words)
     and @has_room(words)
 }
 
 // The young object has been copied to `target`, which was the first free word of the survivor space
-// or of old space. Its header has been aged there, and replaced by a forwarding pointer.
+// or of old space. Its header has been aged there, and replaced by a forwarding pointer. No other
+// word has changed, even if a promotion was begun and undone.
 spec fn is_moved(before: State, after: State, object: Int, target: Int) -> Bool {
   (earlier, later) = (before.collection, after.collection)
   header = before.words.get(object) else word.nil
   size = word.words_of(header)
+  is_promoted = word.age_of(header) + 1 >= earlier.age_limit and size <= earlier.old_space.free()
   later.has_grown_from(earlier)
     and earlier.from.has(object)
     and word.is_header(header)
     and object + size <= before.words.size
     and after.words.size == before.words.size
-    and ((target == earlier.survivors.top
-        and later.survivors.top == target + size
-        and later.old_space == earlier.old_space)
-      or (target == earlier.old_space.top
-        and later.old_space.top == target + size
-        and later.survivors == earlier.survivors))
+    and target == (if is_promoted { earlier.old_space.top } else { earlier.survivors.top })
+    and later.old_space.top == earlier.old_space.top + (if is_promoted { size } else { 0 })
+    and later.survivors.top == earlier.survivors.top + (if is_promoted { 0 } else { size })
     and later.stats.objects_copied == earlier.stats.objects_copied + 1
     and later.stats.are_consistent()
     and every address, value in after.words {
@@ -76,10 +76,8 @@ spec fn is_moved(before: State, after: State, object: Int, target: Int) -> Bool 
         value == word.aged(header, earlier.age_limit)
       } else if target < address < target + size {
         value == before.words[address - target + object]
-      } else if earlier.keeps(address) or earlier.from.has(address) {
-        value == before.words[address]
       } else {
-        true
+        value == before.words[address]
       }
     }
 }
