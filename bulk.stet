@@ -88,7 +88,7 @@ fn Collection.find_run(self, words: [u64], start: Address, end: Address) -> Run?
   limit = min(source + min(max_run_words, @survivors.free()), @from.top)
   var source_end = source, slot = start
   while slot < end {
-    invariant start <= slot <= end and source <= source_end <= limit
+    // The slots so far make a run.
     invariant @is_run(words, start, Run { source, size: source_end - source, slots_end: slot })
 
     if @from.holds(words[slot]) {

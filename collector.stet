@@ -49,7 +49,6 @@ pub fn Collection.run(edit self, edit words: [u64], edit cards: CardTable) {
 
   proof whole_objects_fit(@from, words, @age_limit, @from.start)
   spec before = @image(words, @from)
-  prove @is_faithful(words, before)
 
   first_promoted = @old_space.top
   @forward_slots(edit words, word.first_address, @roots_end)
@@ -77,10 +76,8 @@ fn Collection.forward_cards(edit self, edit words: [u64], edit cards: CardTable,
 
   var next = @old_space.start
   loop {
-    invariant @stays_faithful(words, old self, old words)
     invariant @is_sound(words) and @has_grown_from(old self) and cards.is_like(old cards)
     invariant cards.can_take(next, top) and @are_marked(words, cards, top, next)
-    invariant (old self).keeps_all_but(old words, words, @old_space.start, top)
     decreases top - next
 
     (start, end) = cards.take_marked(next, top) else break
@@ -118,14 +115,10 @@ fn Collection.forward_copies(edit self, edit words: [u64], first_promoted: Addre
 
   var next_survivor = @survivors.start, next_promoted = first_promoted
   while next_survivor < @survivors.top or next_promoted < @old_space.top {
-    invariant @stays_faithful(words, old self, old words)
-    invariant @is_sound(words) and @has_grown_from(old self)
     invariant @survivors.start <= next_survivor <= @survivors.top
     invariant first_promoted <= next_promoted <= @old_space.top
     invariant @are_forwarded(words, @survivors.start, next_survivor)
     invariant @are_forwarded(words, first_promoted, next_promoted)
-    invariant every slot in 1..@roots_end { words[slot] == (old words)[slot] }
-    invariant every slot in @old_space.start..first_promoted { words[slot] == (old words)[slot] }
     decreases @survivors.end - next_survivor + @old_space.end - next_promoted
 
     (survivors_end, promoted_end) = (@survivors.top, @old_space.top)

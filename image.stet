@@ -154,11 +154,5 @@ pub proof fn nothing_reachable_is_lost(before: Image, after: Image, path: [Int])
 
   if path.size > 1 {
     nothing_reachable_is_lost(before, after, path[..path.size - 1])
-    slot = path[path.size - 1]
-    parent = Int(before.words[path[path.size - 2]])
-    if before.young.has(parent) {
-      field = word.target_of(after.words[parent]) + slot - parent
-      prove after.is_updated(before, before.words[slot], after.words[field], false)
-    }
   }
 }

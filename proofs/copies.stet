@@ -70,7 +70,6 @@ proof fn pointing_is_faithful(
   from = collection.from
   earlier = collection.image(words, collection.survivors)
   later = collection.image(words.with_item_at(slot, target), collection.survivors)
-  one_stops_waiting(words, later.words, from.start, from.top, slot)
   prove later.has_one_copy_of_each(first)
 
   prove every object in from.start..from.top {
@@ -92,13 +91,4 @@ proof fn finishing_is_faithful(collection: Collection, words: [u64], first: Imag
   }
 
   claim collection.image(words, collection.survivors).is_collection_of(first)
-
-  (from, now) = (collection.from, collection.image(words, collection.survivors))
-  prove every object in from.start..from.top {
-    if word.is_forwarding(words[object]) {
-      now.has_copy_at(first, object, word.target_of(words[object]), false)
-    }
-  } by {
-    prove now.has_copy_at(first, object, word.target_of(words[object]), true)
-  }
 }

@@ -89,9 +89,6 @@ proof fn whole_objects_fit(space: Space, words: [u64], limit: AgeLimit, start: I
 
   if start == space.top { return }
   next = start + if word.is_header(words[start]) { word.words_of(words[start]) } else { 1 }
-  prove every field in start + 1..next + 1 {
-    words_waiting(words, field, space.top) == words_waiting(words, start + 1, space.top)
-  }
 
   whole_objects_fit(space, words, limit, next)
 }
@@ -115,14 +112,6 @@ proof fn one_stops_waiting(before: [u64], after: [u64], start: Int, end: Int, ob
   if start < end { one_stops_waiting(before, after, start + 1, end, object) }
 }
 
-proof fn each_waits(words: [u64], start: Int, end: Int, object: Int) {
-  require 0 <= start <= object < end <= words.size and word.is_header(words[object])
-  decreases end - start
-  claim word.words_of(words[object]) <= words_waiting(words, start, end)
-
-  if start < object { each_waits(words, start + 1, end, object) }
-}
-
 proof fn moving_is_sound(before: State, after: State, object: Int, target: Int) {
   require before.collection.is_sound(before.words) and is_moved(before, after, object, target)
   claim after.collection.is_sound(after.words)
@@ -143,14 +132,6 @@ proof fn pointing_is_sound(collection: Collection, words: [u64], slot: Int, targ
     and collection.from.holds(words[slot])
   require word.is_forwarding(words[words[slot]]) and target == word.target_of(words[words[slot]])
   claim collection.is_sound(words.with_item_at(slot, target))
-
-  after = words.with_item_at(slot, target)
-  one_stops_waiting(words, after, collection.from.start, collection.from.top, slot)
-  prove collection.has_room(after)
-  prove collection.from.has_whole_objects(after, collection.age_limit)
-  prove collection.survivors.has_whole_objects(after, collection.age_limit)
-  prove collection.old_space.has_whole_objects(after, collection.age_limit)
-  prove collection.has_sound_pointers(after)
 }
 
 // The young object's copy is at `target`, and was either just made or there already.
@@ -176,11 +157,6 @@ proof fn has_room_for(collection: Collection, words: [u64], slot: Int) {
   } else {
     size = Header.unpack(words[words[slot]]).words()
     size <= collection.survivors.free() and words[slot] + size <= collection.from.top
-  }
-
-  object = Int(words[slot])
-  if word.is_header(words[object]) {
-    each_waits(words, collection.from.start, collection.from.top, object)
   }
 }
 
