@@ -146,6 +146,8 @@ fn Collection.forward_one_by_one(edit self, edit words: [u64], start: Address, e
   claim @stays_faithful(words, old self, old words)
   claim @is_sound(words) and @has_grown_from(old self)
   claim @are_forwarded(words, start, end) and (old self).keeps_all_but(old words, words, start, end)
+
+  // In particular, the survivors always fit.
   claim never panics
   claim terminates
 
@@ -174,6 +176,7 @@ inline fn Collection.forward(edit self, edit words: [u64], slot: Address) {
       and @stays_faithful(words, old self, old words)
   }
 
+  // This is what the fast path has to match.
   claim if (old self).can_join_run((old words)[(old words)[slot]]) {
     size = Header.unpack((old words)[(old words)[slot]]).words()
     @survivors.top == old @survivors.top + size
@@ -259,34 +262,7 @@ pub spec fn Collection.has_grown_from(self, before: Collection) -> Bool {
     and @old_space.has_grown_from(before.old_space)
 }
 
-// The slots from `start` to `end` are all in the roots, the survivors or old space.
-spec fn Collection.can_scan(self, words: [u64], start: Int, end: Int) -> Bool {
-  @fits(words)
-    and start <= end
-    and ((0 < start and end <= @roots_end)
-      or (@survivors.start <= start and end <= @survivors.top)
-      or (@old_space.start <= start and end <= @old_space.top))
-}
-
-spec fn Collection.are_forwarded(self, words: [u64], start: Int, end: Int) -> Bool {
-  0 <= start and end <= words.size and every slot in start..end { not @from.holds(words[slot]) }
-}
-
-spec fn Collection.keeps_all_but(self, before: [u64], after: [u64], start: Int, end: Int) -> Bool {
-  after.size == before.size and every address, value in before {
-    if @keeps(address) and not start <= address < end { after[address] == value }
-  }
-}
-
-// In old space up to `top`, the slots before `next` are forwarded, and any that points to a young
-// object or its copy is on a marked card.
-spec fn Collection.are_marked(self, words: [u64], cards: CardTable, top: Int, next: Int) -> Bool {
-  top <= words.size and every slot in @old_space.start..top {
-    (if @from.holds(words[slot]) { slot >= next and cards.is_marked(slot) })
-      and if @survivors.start <= words[slot] < @survivors.end { cards.is_marked(slot) }
-  }
-}
-
+// The heap, taking `young` as the half that's in use.
 pub spec fn Collection.image(self, words: [u64], young: Space) -> Image {
   Image { words, roots_end: @roots_end, young, old_space: @old_space, age_limit: @age_limit }
 }

@@ -98,6 +98,7 @@ pub type Heap {
   claim @young.end == @idle.start or @idle.end == @young.start
   claim @old_space.start == max(@young.end, @idle.end) and @old_space.end == @words.size
   claim @old_space.capacity() == @config.old_words
+  // Every object is whole, and every pointer leads to one.
   claim @image().is_sound() and @image().is_covered_by(@cards)
 
 spec fn Heap.image(self) -> Image {
@@ -141,6 +142,7 @@ pub fn Heap.allocate(edit self, tag: u8, size: u32) -> Object fails Problem {
 
 // Runs a minor collection, and returns what it did.
 pub fn Heap.collect(edit self) -> Stats {
+  // Each object that could be reached has one copy, and what pointed to it now points there.
   claim @image().is_collection_of((old self).image())
   claim @idle == old @young and @config == old @config
   claim result.bytes_promoted == (@old_space.used() - old @old_space.used()) * 8

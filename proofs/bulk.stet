@@ -96,6 +96,7 @@ spec fn is_forwarded(before: State, after: State, slot: Int, target: Int, size: 
     }
 }
 
+// At the next slot, the two versions find the same object.
 proof fn both_see_the_same(
   start: State,
   first: Int,
@@ -116,6 +117,7 @@ proof fn both_see_the_same(
   }
 }
 
+// The plain version copies that whole object, where the fast one only has to write its header.
 proof fn stays_ahead(
   start: State,
   first: Int,

@@ -14,6 +14,7 @@ spec fn Collection.is_faithful(self, words: [u64], first: Image) -> Bool {
     and now.has_one_copy_of_each(first)
 }
 
+// Whichever heap the collection began with, it's still faithful to it.
 spec fn Collection.stays_faithful(
   self,
   words: [u64],

@@ -51,6 +51,36 @@ spec fn Collection.is_sound(self, words: [u64]) -> Bool {
     and @has_room(words)
 }
 
+// The slots from `start` to `end` are all in the roots, the survivors or old space.
+spec fn Collection.can_scan(self, words: [u64], start: Int, end: Int) -> Bool {
+  @fits(words)
+    and start <= end
+    and ((0 < start and end <= @roots_end)
+      or (@survivors.start <= start and end <= @survivors.top)
+      or (@old_space.start <= start and end <= @old_space.top))
+}
+
+// No slot from `start` to `end` points into the half that's being emptied.
+spec fn Collection.are_forwarded(self, words: [u64], start: Int, end: Int) -> Bool {
+  0 <= start and end <= words.size and every slot in start..end { not @from.holds(words[slot]) }
+}
+
+// The roots, the copies and the old objects haven't changed, apart from `start` to `end`.
+spec fn Collection.keeps_all_but(self, before: [u64], after: [u64], start: Int, end: Int) -> Bool {
+  after.size == before.size and every address, value in before {
+    if @keeps(address) and not start <= address < end { after[address] == value }
+  }
+}
+
+// In old space up to `top`, the slots before `next` are forwarded, and any that points to a young
+// object or its copy is on a marked card.
+spec fn Collection.are_marked(self, words: [u64], cards: CardTable, top: Int, next: Int) -> Bool {
+  top <= words.size and every slot in @old_space.start..top {
+    (if @from.holds(words[slot]) { slot >= next and cards.is_marked(slot) })
+      and if @survivors.start <= words[slot] < @survivors.end { cards.is_marked(slot) }
+  }
+}
+
 // The young object has been copied to `target`, which was the first free word of the survivor space
 // or of old space. Its header has been aged there, and replaced by a forwarding pointer. No other
 // word has changed, even if a promotion was begun and undone.
@@ -82,6 +112,7 @@ spec fn is_moved(before: State, after: State, object: Int, target: Int) -> Bool 
     }
 }
 
+// Objects don't overlap, so their sizes add up to no more than the room that they're in.
 proof fn whole_objects_fit(space: Space, words: [u64], limit: AgeLimit, start: Int) {
   require space.has_whole_objects(words, limit) and space.start <= start <= space.top
   decreases space.top - start
@@ -126,6 +157,7 @@ proof fn moving_is_sound(before: State, after: State, object: Int, target: Int) 
   prove collection.has_sound_pointers(words)
 }
 
+// Pointing a slot at its object's copy keeps the heap sound.
 proof fn pointing_is_sound(collection: Collection, words: [u64], slot: Int, target: u64) {
   require collection.is_sound(words)
     and collection.keeps(slot)
@@ -160,6 +192,7 @@ proof fn has_room_for(collection: Collection, words: [u64], slot: Int) {
   }
 }
 
+// Forwarding a slot is a move, unless the object has a copy already, and then a pointing.
 proof fn forwarding_is_sound(before: State, after: State, slot: Int, target: u64) {
   require 0 <= slot < before.words.size
   require is_evacuated(before, after, Int(before.words[slot]), Int(target))
