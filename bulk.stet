@@ -16,10 +16,12 @@ data Run { source: Address, size: Size, slots_end: Address }
 fn Collection.forward_in_bulk(edit self, edit words: [u64], start: Address, end: Address) {
   proved require @is_sound(words) and @can_scan(words, start, end)
   claim same as Collection.forward_one_by_one
+  claim @has_forwarded(words, old self, old words, start, end)
 
   var slot = start, previous = word.nil
   while slot < end {
     invariant start <= slot <= end and @can_scan(words, start, end)
+    invariant @has_forwarded(words, old self, old words, start, slot)
     invariant words == Collection.forward_one_by_one.after(slot - start).words
     invariant self == Collection.forward_one_by_one.after(slot - start).self
 
@@ -35,39 +37,43 @@ fn Collection.forward_in_bulk(edit self, edit words: [u64], start: Address, end:
     object = Address(pointer)
     if is_near and @can_join_run(words[object]) and @find_run(words, slot, end) is some(run) {
       spec found = state_of(self, words)
-      target = @survivors.reserve(run.size)
-      words.copy_items(run.source, target, run.size)
+      spec copies_end = @survivors.top + run.size
+      words.copy_items(run.source, @survivors.top, run.size)
+      proof free_words_dont_matter(self, found.words, words)
 
       for next in slot..run.slots_end {
+        invariant is_in_run(found, slot, run, next, state_of(self, words))
+        invariant @has_forwarded(words, old self, old words, start, next)
+
         // The plain version lacks only the copies of the objects that it hasn't come to yet.
-        invariant is_ahead(
-          found,
-          slot,
-          run,
-          next,
-          state_of(self, words),
-          state_of(
-            Collection.forward_one_by_one.after(next - start).self,
-            Collection.forward_one_by_one.after(next - start).words,
-          ),
+        invariant self == Collection.forward_one_by_one.after(next - start).self
+        invariant agree_outside(
+          words,
+          Collection.forward_one_by_one.after(next - start).words,
+          @survivors.top,
+          copies_end,
         )
 
         spec fast = state_of(self, words)
-        spec plain = state_of(
-          Collection.forward_one_by_one.after(next - start).self,
-          Collection.forward_one_by_one.after(next - start).words,
-        )
+        proof next_is_in_place(found, slot, run, next, fast)
+        spec plain_words = Collection.forward_one_by_one.after(next - start).words
+        proof both_see_the_same(found, slot, run, next, fast, plain_words)
 
-        spec plain_after = state_of(
-          Collection.forward_one_by_one.after(next + 1 - start).self,
-          Collection.forward_one_by_one.after(next + 1 - start).words,
-        )
-
-        proof both_see_the_same(found, slot, run, next, fast, plain)
-
-        if @from.holds(words[next]) { @forward_moved(edit words, next, target - run.source) }
-
-        proof stays_ahead(found, slot, run, next, fast, plain, state_of(self, words), plain_after)
+        if @from.holds(words[next]) {
+          @forward_moved(edit words, next)
+          proof stays_in_run(found, slot, run, next, fast, state_of(self, words))
+          proof still_agree(
+            fast,
+            state_of(self, words),
+            plain_words,
+            state_of(
+              Collection.forward_one_by_one.after(next + 1 - start).self,
+              Collection.forward_one_by_one.after(next + 1 - start).words,
+            ),
+            next,
+            copies_end,
+          )
+        }
       }
 
       slot = run.slots_end
@@ -110,21 +116,25 @@ fn Collection.can_join_run(self, first: u64) -> Bool {
   word.is_header_within(first, max_small_words) and Header.unpack(first).age + 1 < @age_limit
 }
 
-// Forwards a slot whose object a bulk move has already copied, `distance` words away.
-fn Collection.forward_moved(edit self, edit words: [u64], slot: Address, distance: Int) {
-  claim @survivors == old @survivors
-  claim is_forwarded(
+// Forwards a slot whose object's words a bulk move has put in the survivor space's first free
+// words.
+fn Collection.forward_moved(edit self, edit words: [u64], slot: Address) {
+  proved require @can_forward(words, slot) and @is_in_place(words, slot)
+  claim @has_forwarded(words, old self, old words, slot, slot + 1)
+  claim is_copied(
     state_of(old self, old words),
     state_of(self, words),
     slot,
-    old words[slot] + distance,
-    1,
+    Header.unpack((old words)[(old words)[slot]]).words(),
   )
 
+  spec before = state_of(self, words)
   object = Address(words[slot])
-  moved = Address(object + distance)
-  words[moved] = word.one_older(words[object])
-  words[object] = word.forwarding_to(moved)
-  words[slot] = u64(moved)
+  header = words[object]
+  target = @survivors.reserve(Header.unpack(header).words())
+  words[target] = word.one_older(header)
+  words[object] = word.forwarding_to(target)
   @stats.objects_copied += 1
+  proof forwarding_is_sound(before, state_of(self, words), slot, u64(target))
+  words[slot] = u64(target)
 }

@@ -69,14 +69,13 @@ fn Collection.forward_cards(edit self, edit words: [u64], edit cards: CardTable,
     and cards.is_for(@old_space)
     and @old_space.start <= top <= @old_space.top
   proved require @are_marked(words, cards, top, @old_space.start)
-  claim @stays_faithful(words, old self, old words)
-  claim @is_sound(words) and @has_grown_from(old self) and cards.is_like(old cards)
+  claim @has_advanced(words, old self, old words) and cards.is_like(old cards)
   claim @are_marked(words, cards, top, top)
   claim (old self).keeps_all_but(old words, words, @old_space.start, top)
 
   var next = @old_space.start
   loop {
-    invariant @is_sound(words) and @has_grown_from(old self) and cards.is_like(old cards)
+    invariant @has_advanced(words, old self, old words) and cards.is_like(old cards)
     invariant cards.can_take(next, top) and @are_marked(words, cards, top, next)
     decreases top - next
 
@@ -106,8 +105,7 @@ fn Collection.mark_cards(self, words: [u64], edit cards: CardTable, start: Addre
 // Forwards the slots of the copies in both spaces, and of the copies that doing so makes.
 fn Collection.forward_copies(edit self, edit words: [u64], first_promoted: Address) {
   proved require @is_sound(words) and @old_space.start <= first_promoted <= @old_space.top
-  claim @stays_faithful(words, old self, old words)
-  claim @is_sound(words) and @has_grown_from(old self)
+  claim @has_advanced(words, old self, old words)
   claim @are_forwarded(words, @survivors.start, @survivors.top)
   claim @are_forwarded(words, first_promoted, @old_space.top)
   claim every slot in 1..@roots_end { words[slot] == (old words)[slot] }
@@ -131,9 +129,7 @@ fn Collection.forward_copies(edit self, edit words: [u64], first_promoted: Addre
 // Forwards each slot in a range of words. Any headers in the range are passed over.
 fn Collection.forward_slots(edit self, edit words: [u64], start: Address, end: Address) {
   proved require @is_sound(words) and @can_scan(words, start, end)
-  claim @stays_faithful(words, old self, old words)
-  claim @is_sound(words) and @has_grown_from(old self)
-  claim @are_forwarded(words, start, end) and (old self).keeps_all_but(old words, words, start, end)
+  claim @has_forwarded(words, old self, old words, start, end)
 
   match @copying {
     :one_by_one => @forward_one_by_one(edit words, start, end)
@@ -143,19 +139,15 @@ fn Collection.forward_slots(edit self, edit words: [u64], start: Address, end: A
 
 fn Collection.forward_one_by_one(edit self, edit words: [u64], start: Address, end: Address) {
   proved require @is_sound(words) and @can_scan(words, start, end)
-  claim @stays_faithful(words, old self, old words)
-  claim @is_sound(words) and @has_grown_from(old self)
-  claim @are_forwarded(words, start, end) and (old self).keeps_all_but(old words, words, start, end)
+  claim @has_forwarded(words, old self, old words, start, end)
 
   // In particular, the survivors always fit.
   claim never panics
   claim terminates
 
   for slot in start..end {
-    invariant @stays_faithful(words, old self, old words)
-    invariant @is_sound(words) and @has_grown_from(old self) and @can_scan(words, start, end)
-    invariant @are_forwarded(words, start, slot)
-      and (old self).keeps_all_but(old words, words, start, end)
+    invariant @has_forwarded(words, old self, old words, start, slot)
+      and @can_scan(words, start, end)
 
     if @from.holds(words[slot]) {
       proof has_room_for(self, words, slot)
@@ -167,26 +159,14 @@ fn Collection.forward_one_by_one(edit self, edit words: [u64], start: Address, e
 // Forwards a slot that points to a young object.
 inline fn Collection.forward(edit self, edit words: [u64], slot: Address) {
   claim @has_grown_from(old self) and words.size == old words.size
-  claim if (old self).is_sound(old words)
-      and (old self).keeps(slot)
-      and @from.holds((old words)[slot]) {
-    @is_sound(words)
-      and not @from.holds(words[slot])
-      and (old self).keeps_all_but(old words, words, slot, slot + 1)
-      and @stays_faithful(words, old self, old words)
+  claim if (old self).can_forward(old words, slot) {
+    @has_forwarded(words, old self, old words, slot, slot + 1)
   }
 
   // This is what the fast path has to match.
   claim if (old self).can_join_run((old words)[(old words)[slot]]) {
     size = Header.unpack((old words)[(old words)[slot]]).words()
-    @survivors.top == old @survivors.top + size
-      and is_forwarded(
-        state_of(old self, old words),
-        state_of(self, words),
-        slot,
-        old @survivors.top,
-        size,
-      )
+    is_copied(state_of(old self, old words), state_of(self, words), slot, size)
   }
 
   spec before = state_of(self, words)

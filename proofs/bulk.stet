@@ -39,49 +39,54 @@ spec data State { collection: Collection, words: [u64] }
 
 spec fn state_of(collection: Collection, words: [u64]) -> State { State { collection, words } }
 
-// `start` is the state in which a run was found at the slot `first`. Both versions have since come
-// to the slot `next`, and the fast one has also copied the rest of the run's words.
-spec fn is_ahead(start: State, first: Int, run: Run, next: Int, fast: State, plain: State) -> Bool {
-  done = start.collection.words_copied(start.words, first, next)
-  target = start.collection.survivors.top
-  start.collection.can_scan(start.words, first, run.slots_end)
-    and start.collection.is_run(start.words, first, run)
+// `found` is the state in which a run was found at the slot `first`. Its words have been moved, and
+// its slots before `next` forwarded. The rest of its slots and objects are as they were.
+spec fn is_in_run(found: State, first: Int, run: Run, next: Int, now: State) -> Bool {
+  done = found.collection.words_copied(found.words, first, next)
+  target = found.collection.survivors.top
+  found.collection.can_scan(found.words, first, run.slots_end)
+    and found.collection.is_run(found.words, first, run)
     and first <= next <= run.slots_end
     and done <= run.size
-    and fast.collection.has_grown_from(start.collection)
-    and plain.collection.has_grown_from(start.collection)
-    and fast.collection.survivors.top == target + run.size
-    and plain.collection.survivors.top == target + done
-    and fast.collection.old_space == plain.collection.old_space
-    and fast.collection.stats == plain.collection.stats
-    and fast.words.size == start.words.size
-    and plain.words.size == start.words.size
-    and (every i in 0..start.words.size {
-      fast.words[i]
-        == if target + done <= i < target + run.size {
-          start.words[i - target + run.source]
-        } else {
-          plain.words[i]
-        }
-    })
-    and (every i in next..run.slots_end { plain.words[i] == start.words[i] })
-    and (every i in run.source + done..run.source + run.size { plain.words[i] == start.words[i] })
+    and now.collection.has_grown_from(found.collection)
+    and now.collection.survivors.top == target + done
+    and now.words.size == found.words.size
+    and (every i in next..run.slots_end { now.words[i] == found.words[i] })
+    and (every i in run.source + done..run.source + run.size { now.words[i] == found.words[i] })
+    and every i in target + done..target + run.size {
+      now.words[i] == found.words[i - target + run.source]
+    }
 }
 
-// A slot's object has been aged and forwarded to `target`, and `size` of its words copied there.
-spec fn is_forwarded(before: State, after: State, slot: Int, target: Int, size: Int) -> Bool {
+// The slot's object can join a run, and its words are also in the survivor space's first free
+// words.
+spec fn Collection.is_in_place(self, words: [u64], slot: Int) -> Bool {
+  object = Int(words.get(slot) else word.nil)
+  header = words.get(object) else word.nil
+  size = Header.unpack(header).words()
+  @can_join_run(header)
+    and object + size <= @from.top
+    and size <= @survivors.free()
+    and @fits(words)
+    and every i in @survivors.top..@survivors.top + size {
+      words[i] == words[i - @survivors.top + object]
+    }
+}
+
+// The slot's object, of `size` words, has been copied to the survivor space, aged and forwarded.
+spec fn is_copied(before: State, after: State, slot: Int, size: Int) -> Bool {
   (earlier, later) = (before.collection, after.collection)
-  object = Int(before.words.get(slot) else word.nil)
+  (object, target) = (Int(before.words.get(slot) else word.nil), earlier.survivors.top)
   later.has_grown_from(earlier)
+    and later.survivors.top == target + size
     and later.old_space == earlier.old_space
     and later.stats.objects_copied == earlier.stats.objects_copied + 1
     and later.stats == Stats { ..earlier.stats, objects_copied: later.stats.objects_copied }
     and after.words.size == before.words.size
     and size > 0
-    and 0 <= target
-    and max(object, target) + size <= before.words.size <= 1 << 48
-    and every i in 0..after.words.size {
-      after.words[i]
+    and max(object, target) + size <= before.words.size
+    and every i, value in after.words {
+      value
         == if i == slot {
           u64(target)
         } else if i == object {
@@ -96,51 +101,92 @@ spec fn is_forwarded(before: State, after: State, slot: Int, target: Int, size: 
     }
 }
 
-// At the next slot, the two versions find the same object.
-proof fn both_see_the_same(
-  start: State,
-  first: Int,
-  run: Run,
-  next: Int,
-  fast: State,
-  plain: State,
-) {
-  require is_ahead(start, first, run, next, fast, plain) and next < run.slots_end
-  claim fast.words[next] == plain.words[next] and fast.collection.from == plain.collection.from
-  claim if plain.collection.from.holds(plain.words[next]) {
-    object = Int(plain.words[next])
-    size = Header.unpack(plain.words[object]).words()
-    plain.collection.can_join_run(plain.words[object])
-      and fast.words[object] == plain.words[object]
-      and object - run.source == plain.collection.survivors.top - start.collection.survivors.top
-      and object + size <= run.source + run.size
+spec fn agree_outside(a: [u64], b: [u64], start: Int, end: Int) -> Bool {
+  a.size == b.size and every i in 0..a.size { start <= i < end or a[i] == b[i] }
+}
+
+// A bulk move only writes to free words, so it spoils nothing.
+proof fn free_words_dont_matter(collection: Collection, before: [u64], after: [u64]) {
+  require collection.is_sound(before)
+  require agree_outside(before, after, collection.survivors.top, collection.survivors.end)
+  claim collection.has_advanced(after, collection, before)
+
+  one_stops_waiting(before, after, collection.from.start, collection.from.top, -1)
+  prove collection.is_sound(after)
+  prove every first: Image {
+    if collection.is_faithful(before, first) { collection.is_faithful(after, first) }
+  } by {
+    earlier = collection.image(before, collection.survivors)
+    later = collection.image(after, collection.survivors)
+    prove later.has_one_copy_of_each(first)
+    prove every object in collection.from.start..collection.from.top {
+      if word.is_forwarding(before[object]) {
+        later.has_copy_at(first, object, word.target_of(before[object]), true)
+      }
+    } by {
+      prove earlier.has_copy_at(first, object, word.target_of(before[object]), true)
+    }
+
+    prove later.is_copy_of(first, true)
   }
 }
 
-// The plain version copies that whole object, where the fast one only has to write its header.
-proof fn stays_ahead(
-  start: State,
+proof fn next_is_in_place(found: State, first: Int, run: Run, next: Int, now: State) {
+  require is_in_run(found, first, run, next, now) and next < run.slots_end
+  claim if now.collection.from.holds(now.words[next]) {
+    now.collection.is_in_place(now.words, next)
+  }
+}
+
+// At the next slot, the two versions find the same object.
+proof fn both_see_the_same(
+  found: State,
   first: Int,
   run: Run,
   next: Int,
   fast: State,
-  plain: State,
-  fast_after: State,
-  plain_after: State,
+  plain_words: [u64],
 ) {
-  require is_ahead(start, first, run, next, fast, plain) and next < run.slots_end
-  require if plain.collection.from.holds(plain.words[next]) {
-    target = plain.collection.survivors.top
-    size = Header.unpack(plain.words[plain.words[next]]).words()
-    is_forwarded(plain, plain_after, next, target, size)
-      and plain_after.collection.survivors.top == target + size
-      and is_forwarded(fast, fast_after, next, target, 1)
-      and fast_after.collection.survivors == fast.collection.survivors
-  } else {
-    fast_after == fast and plain_after == plain
+  require is_in_run(found, first, run, next, fast) and next < run.slots_end
+  require agree_outside(
+    fast.words,
+    plain_words,
+    fast.collection.survivors.top,
+    found.collection.survivors.top + run.size,
+  )
+  claim plain_words[next] == fast.words[next]
+  claim if fast.collection.from.holds(fast.words[next]) {
+    header = plain_words[plain_words[next]]
+    header == fast.words[fast.words[next]] and fast.collection.can_join_run(header)
+  }
+}
+
+proof fn stays_in_run(found: State, first: Int, run: Run, next: Int, before: State, after: State) {
+  require is_in_run(found, first, run, next, before) and next < run.slots_end
+  require before.collection.from.holds(before.words[next])
+  require is_copied(before, after, next, Header.unpack(before.words[before.words[next]]).words())
+  claim is_in_run(found, first, run, next + 1, after)
+}
+
+// Both versions copy the same object, so they now agree about its copy too.
+proof fn still_agree(
+  fast: State,
+  fast_after: State,
+  plain_words: [u64],
+  plain_after: State,
+  slot: Int,
+  end: Int,
+) {
+  require fast.collection.can_scan(fast.words, slot, slot + 1)
+    and fast.collection.from.holds(fast.words[slot])
+  require fast.collection.is_in_place(fast.words, slot) and end <= fast.collection.survivors.end
+  require agree_outside(fast.words, plain_words, fast.collection.survivors.top, end)
+  require {
+    size = Header.unpack(fast.words[fast.words[slot]]).words()
+    is_copied(fast, fast_after, slot, size)
+      and is_copied(state_of(fast.collection, plain_words), plain_after, slot, size)
   }
 
-  claim is_ahead(start, first, run, next + 1, fast_after, plain_after)
-
-  both_see_the_same(start, first, run, next, fast, plain)
+  claim fast_after.collection == plain_after.collection
+  claim agree_outside(fast_after.words, plain_after.words, fast_after.collection.survivors.top, end)
 }

@@ -51,6 +51,34 @@ spec fn Collection.is_sound(self, words: [u64]) -> Bool {
     and @has_room(words)
 }
 
+// What every stage of a collection does: it may make more copies, and spoils nothing.
+spec fn Collection.has_advanced(
+  self,
+  words: [u64],
+  earlier: Collection,
+  earlier_words: [u64],
+) -> Bool {
+  @is_sound(words) and @has_grown_from(earlier) and @stays_faithful(words, earlier, earlier_words)
+}
+
+// Such a stage has forwarded the slots from `start` to `end`, and no others.
+spec fn Collection.has_forwarded(
+  self,
+  words: [u64],
+  earlier: Collection,
+  earlier_words: [u64],
+  start: Int,
+  end: Int,
+) -> Bool {
+  @has_advanced(words, earlier, earlier_words)
+    and @are_forwarded(words, start, end)
+    and earlier.keeps_all_but(earlier_words, words, start, end)
+}
+
+spec fn Collection.can_forward(self, words: [u64], slot: Int) -> Bool {
+  @is_sound(words) and @keeps(slot) and slot < words.size and @from.holds(words[slot])
+}
+
 // The slots from `start` to `end` are all in the roots, the survivors or old space.
 spec fn Collection.can_scan(self, words: [u64], start: Int, end: Int) -> Bool {
   @fits(words)
@@ -181,8 +209,7 @@ spec fn is_evacuated(before: State, after: State, object: Int, target: Int) -> B
 
 // Forwarding the slot can't fail.
 proof fn has_room_for(collection: Collection, words: [u64], slot: Int) {
-  require collection.is_sound(words) and collection.keeps(slot)
-  require collection.from.holds(words[slot])
+  require collection.can_forward(words, slot)
   claim collection.stats.are_consistent() and collection.stats.objects_copied < 1 << 49
   claim if word.is_forwarding(words[words[slot]]) {
     word.target_of(words[words[slot]]) < collection.old_space.end
@@ -195,23 +222,23 @@ proof fn has_room_for(collection: Collection, words: [u64], slot: Int) {
 // Forwarding a slot is a move, unless the object has a copy already, and then a pointing.
 proof fn forwarding_is_sound(before: State, after: State, slot: Int, target: u64) {
   require 0 <= slot < before.words.size
-  require is_evacuated(before, after, Int(before.words[slot]), Int(target))
-  claim if before.collection.is_sound(before.words)
-      and before.collection.keeps(slot)
-      and before.collection.from.holds(before.words[slot]) {
+  require if before.collection.can_forward(before.words, slot) {
+    is_evacuated(before, after, Int(before.words[slot]), Int(target))
+  }
+
+  claim if before.collection.can_forward(before.words, slot) {
     after.words.size == before.words.size
-      and not after.collection.from.holds(target)
-      and after.collection.is_sound(after.words.with_item_at(slot, target))
-      and before.collection.keeps_all_but(before.words, after.words, slot, slot)
-      and after.collection.stays_faithful(
+      and after.collection.has_forwarded(
         after.words.with_item_at(slot, target),
         before.collection,
         before.words,
+        slot,
+        slot + 1,
       )
   }
 
   (collection, object) = (before.collection, Int(before.words[slot]))
-  if collection.is_sound(before.words) and collection.keeps(slot) and collection.from.has(object) {
+  if collection.can_forward(before.words, slot) {
     if word.is_header(before.words[object]) { moving_is_sound(before, after, object, Int(target)) }
     pointing_is_sound(after.collection, after.words, slot, target)
     prove every first: Image {
