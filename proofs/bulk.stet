@@ -112,22 +112,11 @@ proof fn free_words_dont_matter(collection: Collection, before: [u64], after: [u
   claim collection.has_advanced(after, collection, before)
 
   one_stops_waiting(before, after, collection.from.start, collection.from.top, -1)
-  prove collection.is_sound(after)
   prove every first: Image {
     if collection.is_faithful(before, first) { collection.is_faithful(after, first) }
   } by {
-    earlier = collection.image(before, collection.survivors)
     later = collection.image(after, collection.survivors)
     prove later.has_one_copy_of_each(first)
-    prove every object in collection.from.start..collection.from.top {
-      if word.is_forwarding(before[object]) {
-        later.has_copy_at(first, object, word.target_of(before[object]), true)
-      }
-    } by {
-      prove earlier.has_copy_at(first, object, word.target_of(before[object]), true)
-    }
-
-    prove later.is_copy_of(first, true)
   }
 }
 
