@@ -1,7 +1,9 @@
 // Runs random programs on a heap and on a plain graph, and compares the two after each collection.
-// The graph is written from the spec, and knows nothing of addresses or the order of copying.
+// The graph is written from the spec, and doesn't predict addresses or the order of copying.
 
-import promoter { AgeLimit, Config, Header, Heap, Object, Place, Stats, Value, Word }
+import promoter {
+  AgeLimit, Config, FailedPromotion, Header, Heap, Object, Place, Stats, Value, Word,
+}
 import random
 
 // A link is a position in World.nodes.
@@ -10,7 +12,14 @@ type Cell = nil | number(i32) | link(Int)
 // `object` is none once the node has died.
 data Node { tag: u8, cells: List<Cell>, age: Int = 0, place: Place = :nursery, object: Object? }
 
-data World { heap: Heap, roots: List<Cell>, nodes: List<Node> = [], rng: random.Rng }
+data World {
+  heap: Heap,
+  roots: List<Cell>,
+  nodes: List<Node> = [],
+  // What each collection so far has done.
+  history: List<Stats> = [],
+  rng: random.Rng,
+}
 
 fn Node.words(self) -> Int { @cells.size + 1 }
 
@@ -52,6 +61,7 @@ fn World.reachable(self) -> Set<Int> {
 
 fn World.collect(edit self) {
   live = @reachable()
+  free_before = @old_words_free()
   stats = @heap.collect()
 
   var expected = Stats { collections: 1, last_failure: stats.last_failure }
@@ -69,8 +79,40 @@ fn World.collect(edit self) {
   }
 
   expect stats == expected
-  expect (stats.last_failure is not none) == (stats.promotions_undone() > 0)
+  @check_failure(stats.last_failure, free_before)
+  @history.push(stats)
+  @check_totals()
   @check()
+}
+
+fn World.old_words_free(self) -> Int { @heap.config.old_words - @words_in(:old_space) }
+
+// The survivor space fills from its start, so the latest object to be undone is the furthest in.
+fn World.check_failure(self, reported: FailedPromotion?, free_before: Int) {
+  config = @heap.config
+  undone = @nodes.filter(node => {
+    node.object is not none and node.place == :survivor_space and node.age == config.age_limit
+  })
+
+  expect (reported is none) == undone.is_empty()
+  failure = reported else return
+  latest = undone.max_by(node => node.object?.address else 0) else panic("one was undone")
+  expect failure.tag == latest.tag and failure.words_needed == latest.words()
+  expect (failure.reason == :larger_than_old_space) == (latest.words() > config.old_words)
+  expect @old_words_free() <= failure.words_free <= min(free_before, latest.words() - 1)
+}
+
+fn World.check_totals(self) {
+  expect @heap.totals == Stats {
+    collections: @history.size,
+    objects_copied: @history.sum(stats => stats.objects_copied),
+    bytes_copied: @history.sum(stats => stats.bytes_copied),
+    objects_promoted: @history.sum(stats => stats.objects_promoted),
+    bytes_promoted: @history.sum(stats => stats.bytes_promoted),
+    undone_old_space_full: @history.sum(stats => stats.undone_old_space_full),
+    undone_larger_than_old_space: @history.sum(stats => stats.undone_larger_than_old_space),
+    last_failure: @history.filter_map(stats => stats.last_failure).last(),
+  }
 }
 
 // Ages a young node that's live, and counts it.
