@@ -163,8 +163,10 @@ fn World.check(self) {
 fn World.allocate(edit self, size: Size) -> Int? {
   tag = u8(@rng.below(256))
   fits = @words_in(:nursery) + @words_in(:survivor_space) + size < @heap.config.young_words
-  object = @heap.allocate(tag, u32(size)) catch _ {
+  object = @heap.allocate(tag, u32(size)) catch problem {
     expect not fits
+    expect problem
+      == if size >= @heap.config.young_words { :object_too_large } else { :nursery_full }
     return none
   }
 
