@@ -18,12 +18,28 @@ fn Collection.forward_in_bulk(edit self, edit words: [u64], start: Address, end:
   claim same as Collection.forward_one_by_one
   claim @has_forwarded(words, old self, old words, start, end)
 
+  // The heap is the same either way, so only claims about calls can tell that runs are used. Once
+  // an object has been copied by itself, the next one isn't if it's just past it and can join a
+  // run.
+  claim before Collection.forward(collection, now, alone) {
+    if last Collection.forward(slot: earlier) returned _
+        and collection.are_neighbors(old words, earlier, alone) {
+      not collection.can_join_run(now[now[alone]])
+    }
+  }
+
+  claim before Collection.find_run(end: limit) { limit == end }
+
   var slot = start, previous = word.nil
   while slot < end {
     invariant start <= slot <= end and @can_scan(words, start, end)
     invariant @has_forwarded(words, old self, old words, start, slot)
     invariant words == Collection.forward_one_by_one.after(slot - start).words
     invariant self == Collection.forward_one_by_one.after(slot - start).self
+    invariant if last Collection.forward(slot: earlier) returned _ {
+      start <= earlier < slot
+        and if @are_forwarded(old words, earlier + 1, slot) { previous == (old words)[earlier] }
+    }
 
     pointer = words[slot]
     if not @from.holds(pointer) {
@@ -35,6 +51,7 @@ fn Collection.forward_in_bulk(edit self, edit words: [u64], start: Address, end:
     is_near = pointer -% previous <= max_small_words
     previous = pointer
     object = Address(pointer)
+    proof has_room_for(self, words, slot)
     if is_near and @can_join_run(words[object]) and @find_run(words, slot, end) is some(run) {
       spec found = state_of(self, words)
       spec copies_end = @survivors.top + run.size
@@ -61,6 +78,13 @@ fn Collection.forward_in_bulk(edit self, edit words: [u64], start: Address, end:
 
         if @from.holds(words[next]) {
           @forward_moved(edit words, next)
+          proof forwarding_goes_on(
+            state_of(old self, old words),
+            fast,
+            state_of(self, words),
+            start,
+            next,
+          )
           proof stays_in_run(found, slot, run, next, fast, state_of(self, words))
           proof still_agree(
             fast,
@@ -89,6 +113,7 @@ fn Collection.forward_in_bulk(edit self, edit words: [u64], start: Address, end:
 fn Collection.find_run(self, words: [u64], start: Address, end: Address) -> Run? {
   proved require start < end and @can_scan(words, start, end) and @from.holds(words[start])
   claim if result is some(run) { start < run.slots_end <= end and @is_run(words, start, run) }
+  claim if @can_start_run(words, Int(words[start])) { result is not none }
 
   source = Address(words[start])
   limit = min(source + min(max_run_words, @survivors.free()), @from.top)

@@ -149,6 +149,13 @@ pub fn Heap.collect(edit self) -> Stats {
   claim result.bytes_copied == @young.used() * 8 + result.bytes_promoted
   claim terminates
 
+  // It copies in the way that was asked for.
+  claim if @config.copying == :bulk {
+    Collection.forward_one_by_one never called
+  } else {
+    Collection.forward_in_bulk never called
+  }
+
   // A collection never touches the real heap.
   claim never allocates
   claim never frees

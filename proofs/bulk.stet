@@ -34,6 +34,20 @@ spec fn Collection.is_run(self, words: [u64], start: Int, run: Run) -> Bool {
     }
 }
 
+spec fn Collection.can_start_run(self, words: [u64], object: Int) -> Bool {
+  header = words.get(object) else word.nil
+  size = Header.unpack(header).words()
+  @can_join_run(header) and object + size <= @from.top and size <= @survivors.free()
+}
+
+// `second` is the next slot after `first` that points to a young object, and that object starts no
+// further on than a small one would end.
+spec fn Collection.are_neighbors(self, words: [u64], first: Int, second: Int) -> Bool {
+  0 <= first < second < words.size
+    and @are_forwarded(words, first + 1, second)
+    and 0 < words[second] - words[first] <= max_small_words
+}
+
 // Everything that forwarding a slot can change.
 spec data State { collection: Collection, words: [u64] }
 

@@ -254,3 +254,17 @@ proof fn forwarding_is_sound(before: State, after: State, slot: Int, target: u64
     }
   }
 }
+
+// Forwarding the slots from `start` to `slot`, and then `slot` itself, forwards them all.
+proof fn forwarding_goes_on(first: State, before: State, after: State, start: Int, slot: Int) {
+  require first.collection.can_scan(first.words, start, slot + 1) and start <= slot
+  require before.collection.has_forwarded(before.words, first.collection, first.words, start, slot)
+  require after.collection.has_forwarded(
+    after.words,
+    before.collection,
+    before.words,
+    slot,
+    slot + 1,
+  )
+  claim after.collection.has_forwarded(after.words, first.collection, first.words, start, slot + 1)
+}

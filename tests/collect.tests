@@ -67,3 +67,8 @@ test "a heap with no words can be collected" {
   var heap = Heap.new(Config { young_words: 0, old_words: 0, roots: 0 })
   expect heap.collect() == Stats { collections: 1 }
 }
+
+test "unless it's told otherwise, a heap copies in bulk" {
+  expect small_heap().config
+    == Config { young_words: 12, old_words: 12, age_limit: 3, roots: 16, copying: :bulk }
+}
