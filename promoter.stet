@@ -10,6 +10,7 @@ pub module
 import ./cards { CardTable }
 import ./collector { Collection }
 import ./image { Image }
+import ./report { is_report_of }
 import ./space { Space }
 import ./stats
 import ./word
@@ -145,9 +146,12 @@ pub fn Heap.collect(edit self) -> Stats {
   // Each object that could be reached has one copy, and what pointed to it now points there.
   claim @image().is_collection_of((old self).image())
   claim @idle == old @young and @config == old @config
+  claim terminates
+
+  // The statistics say what it did.
+  claim is_report_of(result, (old self).image(), @image())
   claim result.bytes_promoted == (@old_space.used() - old @old_space.used()) * 8
   claim result.bytes_copied == @young.used() * 8 + result.bytes_promoted
-  claim terminates
 
   // It copies in the way that was asked for.
   claim if @config.copying == :bulk {

@@ -131,6 +131,12 @@ proof fn free_words_dont_matter(collection: Collection, before: [u64], after: [u
   } by {
     later = collection.image(after, collection.survivors)
     prove later.has_one_copy_of_each(first)
+    other_words_arent_counted(
+      collection.stats,
+      first,
+      collection.image(before, collection.survivors),
+      later,
+    )
   }
 }
 

@@ -9,9 +9,11 @@ spec fn Collection.is_faithful(self, words: [u64], first: Image) -> Bool {
   now = @image(words, @survivors)
   first.young == @from
     and first.roots_end == @roots_end
+    and first.age_limit == @age_limit
     and @old_space.has_grown_from(first.old_space)
     and now.is_copy_of(first, true)
     and now.has_one_copy_of_each(first)
+    and is_report_of(@stats, first, now)
 }
 
 // Whichever heap the collection began with, it's still faithful to it.
@@ -52,6 +54,7 @@ proof fn moving_is_faithful(before: State, after: State, object: Int, target: In
   }
 
   prove later.is_copy_of(first, true)
+  moving_is_counted(before, after, object, target, first)
 }
 
 proof fn pointing_is_faithful(
@@ -82,6 +85,7 @@ proof fn pointing_is_faithful(
   }
 
   prove later.is_copy_of(first, true)
+  other_words_arent_counted(collection.stats, first, earlier, later)
 }
 
 // Once every slot is forwarded, none lags.
@@ -92,4 +96,5 @@ proof fn finishing_is_faithful(collection: Collection, words: [u64], first: Imag
   }
 
   claim collection.image(words, collection.survivors).is_collection_of(first)
+  claim is_report_of(collection.stats, first, collection.image(words, collection.survivors))
 }

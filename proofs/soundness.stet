@@ -125,7 +125,7 @@ spec fn is_moved(before: State, after: State, object: Int, target: Int) -> Bool 
     and target == (if is_promoted { earlier.old_space.top } else { earlier.survivors.top })
     and later.old_space.top == earlier.old_space.top + (if is_promoted { size } else { 0 })
     and later.survivors.top == earlier.survivors.top + (if is_promoted { 0 } else { size })
-    and later.stats.objects_copied == earlier.stats.objects_copied + 1
+    and has_counted(earlier, later, header)
     and later.stats.are_consistent()
     and every address, value in after.words {
       if address == object {
