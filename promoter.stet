@@ -101,6 +101,9 @@ pub type Heap {
   claim @old_space.capacity() == @config.old_words
   // Every object is whole, and every pointer leads to one.
   claim @image().is_sound() and @image().is_covered_by(@cards)
+  // Old space holds just what the totals say was promoted, and only a collection changes them.
+  claim @totals.bytes_promoted == @old_space.used() * 8
+  claim every pub method except [collect] { @totals == old @totals }
 
 spec fn Heap.image(self) -> Image {
   Image {
@@ -113,6 +116,8 @@ spec fn Heap.image(self) -> Image {
 }
 
 pub fn Heap.new(config: Config) -> Heap {
+  claim result.config == config and result.totals == Stats {}
+
   young = Space.new(first_root + config.roots, config.young_words)
   idle = Space.new(young.end, config.young_words)
   old_space = Space.new(idle.end, config.old_words)
@@ -152,6 +157,7 @@ pub fn Heap.collect(edit self) -> Stats {
   claim is_report_of(result, (old self).image(), @image())
   claim result.bytes_promoted == (@old_space.used() - old @old_space.used()) * 8
   claim result.bytes_copied == @young.used() * 8 + result.bytes_promoted
+  claim @totals.is_sum_of(old @totals, result)
 
   // It copies in the way that was asked for.
   claim if @config.copying == :bulk {

@@ -35,6 +35,8 @@ internal fn Stats.add_failure(edit self, failure: FailedPromotion) {
 
 // Adds what later collections did.
 pub fn Stats.add(edit self, later: Stats) {
+  claim @is_sum_of(old self, later)
+
   @collections += later.collections
   @objects_copied += later.objects_copied
   @bytes_copied += later.bytes_copied
@@ -43,6 +45,20 @@ pub fn Stats.add(edit self, later: Stats) {
   @undone_old_space_full += later.undone_old_space_full
   @undone_larger_than_old_space += later.undone_larger_than_old_space
   @last_failure = later.last_failure else @last_failure
+}
+
+// Each count is the sum of the two, and the failure is the latest that either had.
+internal spec fn Stats.is_sum_of(self, earlier: Stats, later: Stats) -> Bool {
+  @collections == earlier.collections + later.collections
+    and @objects_copied == earlier.objects_copied + later.objects_copied
+    and @bytes_copied == earlier.bytes_copied + later.bytes_copied
+    and @objects_promoted == earlier.objects_promoted + later.objects_promoted
+    and @bytes_promoted == earlier.bytes_promoted + later.bytes_promoted
+    and @undone_old_space_full == earlier.undone_old_space_full + later.undone_old_space_full
+    and @undone_larger_than_old_space
+      == earlier.undone_larger_than_old_space + later.undone_larger_than_old_space
+    and @last_failure
+      == if later.last_failure is none { earlier.last_failure } else { later.last_failure }
 }
 
 // No count is negative, and each promotion, whether or not it's undone, ends in a copy.
