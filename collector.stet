@@ -5,10 +5,10 @@
 // of the copies, until that makes no more copies. The copies are their own work list, so no other
 // memory is needed.
 
-part bulk, proofs/bulk, proofs/copies, proofs/counts, proofs/soundness
+part bulk, proofs/bulk, proofs/copies, proofs/counts, proofs/live, proofs/soundness
 
 import ./cards { CardTable }
-import ./image { Image, words_waiting }
+import ./image { Image, SlotPath, nothing_reachable_is_lost, words_waiting }
 import ./promotion { Promotion }
 import ./report {
   fate_of, fates, has_counts_of, is_failure_of, is_last_failure, is_last_undone, is_report_of,
@@ -42,6 +42,7 @@ pub fn Collection.run(edit self, edit words: [u64], edit cards: CardTable) {
   claim @has_grown_from(old self)
   claim @image(words, @survivors).is_sound() and @image(words, @survivors).is_covered_by(cards)
   claim @image(words, @survivors).is_collection_of((old self).image(old words, @from))
+  claim @image(words, @survivors).has_copied_just_the_live((old self).image(old words, @from))
   claim is_report_of(@stats, (old self).image(old words, @from), @image(words, @survivors))
   claim @stats.bytes_promoted == (@old_space.used() - old @old_space.used()) * 8
   claim @stats.bytes_copied == @survivors.used() * 8 + @stats.bytes_promoted
@@ -53,6 +54,7 @@ pub fn Collection.run(edit self, edit words: [u64], edit cards: CardTable) {
 
   proof whole_objects_fit(@from, words, @age_limit, @from.start)
   spec before = @image(words, @from)
+  proof starting_is_live(self, words)
   proof starting_is_counted(before, @image(words, @survivors))
 
   first_promoted = @old_space.top
@@ -60,6 +62,7 @@ pub fn Collection.run(edit self, edit words: [u64], edit cards: CardTable) {
   @forward_cards(edit words, edit cards, first_promoted)
   @forward_copies(edit words, first_promoted)
   proof finishing_is_faithful(self, words, before)
+  proof finishing_is_live(self, words, before)
 
   // An object that has just been promoted may point to one that's still young.
   @mark_cards(words, edit cards, first_promoted, @old_space.top)

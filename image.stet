@@ -143,6 +143,26 @@ pub spec fn Image.is_path(self, slots: [Int]) -> Bool {
   }
 }
 
+// Unlike a list that code could hold, this has no limit on its length.
+pub spec data SlotPath { slots: [Int] }
+
+pub spec fn Image.leads_to(self, path: SlotPath, object: Int) -> Bool {
+  @is_path(path.slots) and path.slots.last() is some(slot) and @words[slot] == object
+}
+
+pub spec fn Image.can_reach(self, object: Int) -> Bool {
+  opaque
+
+  any path: SlotPath { @leads_to(path, object) }
+}
+
+// The young objects that have a copy are those that could be reached, and no others.
+pub spec fn Image.has_copied_just_the_live(self, before: Image) -> Bool {
+  before.young.top <= @words.size and every object in before.young.start..before.young.top {
+    word.is_forwarding(@words[object]) == before.can_reach(object)
+  }
+}
+
 // Every young object that could be reached has a copy.
 pub proof fn nothing_reachable_is_lost(before: Image, after: Image, path: [Int]) {
   require before.is_sound() and after.is_collection_of(before) and before.is_path(path)

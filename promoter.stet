@@ -149,7 +149,9 @@ pub fn Heap.allocate(edit self, tag: u8, size: u32) -> Object fails Problem {
 // Runs a minor collection, and returns what it did.
 pub fn Heap.collect(edit self) -> Stats {
   // Each object that could be reached has one copy, and what pointed to it now points there.
+  // No other object is copied.
   claim @image().is_collection_of((old self).image())
+  claim @image().has_copied_just_the_live((old self).image())
   claim @idle == old @young and @config == old @config
   claim terminates
 

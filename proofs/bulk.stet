@@ -131,6 +131,7 @@ proof fn free_words_dont_matter(collection: Collection, before: [u64], after: [u
   } by {
     later = collection.image(after, collection.survivors)
     prove later.has_one_copy_of_each(first)
+    prove collection.only_follows_live(after, first)
     other_words_arent_counted(
       collection.stats,
       first,

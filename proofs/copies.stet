@@ -14,6 +14,7 @@ spec fn Collection.is_faithful(self, words: [u64], first: Image) -> Bool {
     and now.is_copy_of(first, true)
     and now.has_one_copy_of_each(first)
     and is_report_of(@stats, first, now)
+    and @only_follows_live(words, first)
 }
 
 // Whichever heap the collection began with, it's still faithful to it.
@@ -30,7 +31,7 @@ spec fn Collection.stays_faithful(
 
 proof fn moving_is_faithful(before: State, after: State, object: Int, target: Int, first: Image) {
   require before.collection.is_sound(before.words) and is_moved(before, after, object, target)
-  require before.collection.is_faithful(before.words, first)
+  require before.collection.is_faithful(before.words, first) and first.can_reach(object)
   claim after.collection.is_faithful(after.words, first)
 
   from = before.collection.from
@@ -54,6 +55,7 @@ proof fn moving_is_faithful(before: State, after: State, object: Int, target: In
   }
 
   prove later.is_copy_of(first, true)
+  moving_is_live(before, after, object, target, first)
   moving_is_counted(before, after, object, target, first)
 }
 
@@ -86,6 +88,7 @@ proof fn pointing_is_faithful(
 
   prove later.is_copy_of(first, true)
   other_words_arent_counted(collection.stats, first, earlier, later)
+  prove collection.only_follows_live(words.with_item_at(slot, target), first)
 }
 
 // Once every slot is forwarded, none lags.
