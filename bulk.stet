@@ -17,12 +17,13 @@ fn Collection.forward_in_bulk(edit self, edit words: [u64], start: Address, end:
   proved require @is_sound(words) and @can_scan(words, start, end)
   claim same as Collection.forward_one_by_one
   claim @has_forwarded(words, old self, old words, start, end)
+  claim never panics
 
   // The heap is the same either way, so only claims about calls can tell that runs are used. Once
   // an object has been copied by itself, the next one isn't if it's just past it and can join a
   // run.
-  claim before Collection.forward(collection, now, alone) {
-    if last Collection.forward(slot: earlier) returned _
+  claim before Collection.forward_alone(collection, now, alone) {
+    if last Collection.forward_alone(slot: earlier) returned _
         and collection.are_neighbors(old words, earlier, alone) {
       not collection.can_join_run(now[now[alone]])
     }
@@ -36,7 +37,7 @@ fn Collection.forward_in_bulk(edit self, edit words: [u64], start: Address, end:
     invariant @has_forwarded(words, old self, old words, start, slot)
     invariant words == Collection.forward_one_by_one.after(slot - start).words
     invariant self == Collection.forward_one_by_one.after(slot - start).self
-    invariant if last Collection.forward(slot: earlier) returned _ {
+    invariant if last Collection.forward_alone(slot: earlier) returned _ {
       start <= earlier < slot
         and if @are_forwarded(old words, earlier + 1, slot) { previous == (old words)[earlier] }
     }
@@ -102,10 +103,21 @@ fn Collection.forward_in_bulk(edit self, edit words: [u64], start: Address, end:
 
       slot = run.slots_end
     } else {
-      @forward(edit words, slot)
+      @forward_alone(edit words, slot)
       slot += 1
     }
   }
+}
+
+// This is `forward`, with the proof that it can't panic. That can't go on `forward` itself, since a
+// proof can't follow the plain loop through a call that has a `proved require`.
+inline fn Collection.forward_alone(edit self, edit words: [u64], slot: Address) {
+  proved require @can_forward(words, slot)
+  claim @has_forwarded(words, old self, old words, slot, slot + 1)
+  claim never panics
+
+  proof has_room_for(self, words, slot)
+  @forward(edit words, slot)
 }
 
 // Finds the run that begins with the young object in the slot `start`. Slots that don't point to a

@@ -47,6 +47,7 @@ pub fn Collection.run(edit self, edit words: [u64], edit cards: CardTable) {
   claim @stats.bytes_promoted == (@old_space.used() - old @old_space.used()) * 8
   claim @stats.bytes_copied == @survivors.used() * 8 + @stats.bytes_promoted
   claim terminates
+  claim never panics
 
   // A collection never touches the real heap.
   claim never allocates
@@ -96,6 +97,10 @@ fn Collection.forward_cards(edit self, edit words: [u64], edit cards: CardTable,
 
 // Marks the card of each slot in a range of old space that points to a survivor.
 fn Collection.mark_cards(self, words: [u64], edit cards: CardTable, start: Address, end: Address) {
+  proved require cards.is_for(@old_space)
+    and @old_space.start <= start
+    and end <= min(@old_space.end, words.size)
+  claim never panics
   claim cards.is_like(old cards)
   claim every slot in start..end {
     if @survivors.holds(words[slot]) { cards.is_marked(slot) }

@@ -153,7 +153,10 @@ pub fn Heap.collect(edit self) -> Stats {
   claim @image().is_collection_of((old self).image())
   claim @image().has_copied_just_the_live((old self).image())
   claim @idle == old @young and @config == old @config
+
+  // It always finishes, unless a total has outgrown 64 bits.
   claim terminates
+  claim never panics except [Stats.add]
 
   // The statistics say what it did.
   claim is_report_of(result, (old self).image(), @image())
