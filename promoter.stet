@@ -104,6 +104,10 @@ pub type Heap {
   // Old space holds just what the totals say was promoted, and only a collection changes them.
   claim @totals.bytes_promoted == @old_space.used() * 8
   claim every pub method except [collect] { @totals == old @totals }
+  // A call that's refused changes nothing.
+  claim every pub method {
+    if fails { identical(self, old self) }
+  }
 
 spec fn Heap.image(self) -> Image {
   Image {
@@ -113,6 +117,37 @@ spec fn Heap.image(self) -> Image {
     old_space: @old_space,
     age_limit: @config.age_limit,
   }
+}
+
+// Whether the Object is still good, and there's an object at its address.
+spec fn Heap.has(self, object: Object) -> Bool {
+  (object.epoch is none or object.epoch == @totals.collections)
+    and @image().is_object(object.address)
+}
+
+spec fn Heap.has_field(self, object: Object, index: Int) -> Bool {
+  @has(object) and 0 <= index < Header.unpack(@words[object.address]).size
+}
+
+spec fn Heap.accepts(self, value: Value) -> Bool {
+  if value is :object(object) { @has(object) } else { true }
+}
+
+spec fn Heap.has_in_slot(self, slot: Int, value: Value) -> Bool {
+  0 <= slot < @words.size
+    and @accepts(value)
+    and Word.unpack(@words[slot]) == match value {
+      :nil => Word.nil
+      :number(number) => :number(number)
+      :object(object) => :pointer(object.address)
+    }
+}
+
+// Nothing has changed but one slot, and perhaps its card.
+spec fn Heap.has_only_set(self, before: Heap, slot: Int) -> Bool {
+  identical(self, Heap { ..before, words: @words, cards: @cards })
+    and @words.size == before.words.size
+    and every address, value in @words { address == slot or value == before.words[address] }
 }
 
 pub fn Heap.new(config: Config) -> Heap {
@@ -136,6 +171,24 @@ pub fn Heap.new(config: Config) -> Heap {
 // Makes an object in the nursery, with `size` fields that are all nil. This never collects, so
 // on :nursery_full, call `collect` and try once more.
 pub fn Heap.allocate(edit self, tag: u8, size: u32) -> Object fails Problem {
+  claim succeeds == (size < old @young.free())
+  claim if succeeds {
+    @has(result)
+      and Header.unpack(@words[result.address]) == Header { tag, size, age: 0 }
+      and every field in result.address + 1..result.address + 1 + size { @words[field] == word.nil }
+  }
+
+  // It only takes free words, so it can't damage another object.
+  claim if succeeds {
+    result.address == old @young.top and @young.top == result.address + 1 + size
+  }
+
+  claim every address, value in old @words {
+    if (old self).image().is_in_use(address) {
+      @image().is_in_use(address) and @words[address] == value
+    }
+  }
+
   header = Header { tag, size, age: 0 }
   if header.words() > @young.capacity() { fail :object_too_large }
   if header.words() > @young.free() { fail :nursery_full }
@@ -197,6 +250,21 @@ pub fn Heap.collect(edit self) -> Stats {
 // Finds an object from just before the last collection, through its forwarding pointer. Returns
 // none if it died there. An Object that's still good is returned as it is.
 pub fn Heap.follow(self, object: Object) -> Object? fails Problem {
+  claim if @has(object) {
+    succeeds and result is some(same) and same.address == object.address
+  }
+
+  claim if object.epoch == @totals.collections - 1 {
+    first = @words.get(object.address) else word.nil
+    if not @idle.has(object.address) or word.is_value(first) {
+      fails :no_such_object
+    } else if word.is_header(first) {
+      succeeds and result is none
+    } else {
+      succeeds and result is some(moved) and moved.address == word.target_of(first)
+    }
+  }
+
   if object.epoch != @totals.collections - 1 { return @object_at(@address_of(object)) }
   if not @idle.holds(u64(object.address)) { fail :no_such_object }
 
@@ -224,6 +292,7 @@ pub fn Heap.words_in(self, place: Place) -> Int {
 }
 
 pub fn Heap.header(self, object: Object) -> Header fails Problem {
+  claim succeeds == @has(object)
   claim if succeeds {
     result == Header.unpack(@words[object.address]) and result.age <= @config.age_limit
   }
@@ -232,10 +301,19 @@ pub fn Heap.header(self, object: Object) -> Header fails Problem {
 }
 
 pub fn Heap.field(self, object: Object, index: Int) -> Value fails Problem {
+  claim succeeds == @has_field(object, index)
+  claim if succeeds { @has_in_slot(object.address + 1 + index, result) }
+
   @load(@field_slot(object, index))
 }
 
 pub fn Heap.set_field(edit self, object: Object, index: Int, value: Value) fails Problem {
+  claim succeeds == ((old self).has_field(object, index) and (old self).accepts(value))
+  claim if succeeds {
+    @has_in_slot(object.address + 1 + index, value)
+      and @has_only_set(old self, object.address + 1 + index)
+  }
+
   slot = @field_slot(object, index)
   @words[slot] = @pack(value)
 
@@ -243,9 +321,19 @@ pub fn Heap.set_field(edit self, object: Object, index: Int, value: Value) fails
   if slot >= @old_space.start and @young.holds(@words[slot]) { @cards.mark(slot) }
 }
 
-pub fn Heap.root(self, index: Int) -> Value fails Problem { @load(@root_slot(index)) }
+pub fn Heap.root(self, index: Int) -> Value fails Problem {
+  claim succeeds == (0 <= index < @config.roots)
+  claim if succeeds { @has_in_slot(first_root + index, result) }
+
+  @load(@root_slot(index))
+}
 
 pub fn Heap.set_root(edit self, index: Int, value: Value) fails Problem {
+  claim succeeds == (0 <= index < @config.roots and (old self).accepts(value))
+  claim if succeeds {
+    @has_in_slot(first_root + index, value) and @has_only_set(old self, first_root + index)
+  }
+
   slot = @root_slot(index)
   @words[slot] = @pack(value)
 }
