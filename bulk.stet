@@ -116,6 +116,7 @@ inline fn Collection.forward_alone(edit self, edit words: [u64], slot: Address) 
   claim @has_forwarded(words, old self, old words, slot, slot + 1)
   claim never panics
 
+  // The survivor space has room for the object, and no count can overflow.
   proof has_room_for(self, words, slot)
   @forward(edit words, slot)
 }

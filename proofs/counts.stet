@@ -28,8 +28,6 @@ spec fn has_counted(earlier: Collection, later: Collection, header: u64) -> Bool
 proof fn starting_is_counted(first: Image, now: Image) {
   require first.is_sound() and now.words == first.words
   claim is_report_of(Stats { collections: 1 }, first, now)
-
-  prove every fate in fates(first, now) { fate == :not_copied }
 }
 
 // The report only reads the half that's being emptied, and how much room old space has left.
@@ -42,12 +40,7 @@ proof fn other_words_arent_counted(stats: Stats, first: Image, earlier: Image, l
 
   claim is_report_of(stats, first, later)
 
-  prove every object in first.young.start..first.young.top {
-    fate_of(first, later, object) == fate_of(first, earlier, object)
-  }
-
   prove fates(first, later) == fates(first, earlier)
-  prove is_last_failure(stats.last_failure, first, later)
 }
 
 proof fn moving_is_counted(before: State, after: State, object: Int, target: Int, first: Image) {
@@ -59,23 +52,15 @@ proof fn moving_is_counted(before: State, after: State, object: Int, target: Int
     after.collection.image(after.words, after.collection.survivors),
   )
 
-  from = before.collection.from
   earlier = before.collection.image(before.words, before.collection.survivors)
   later = after.collection.image(after.words, after.collection.survivors)
   prove first.words[object] == before.words[object]
-  prove every other in from.start..from.top {
-    other == object or after.words[other] == before.words[other]
-  }
-
-  prove every other in from.start..from.top {
-    if fate_of(first, earlier, other) is :undone(_) {
-      word.target_of(before.words[other]) < before.collection.survivors.top
-    }
-  }
 
   one_more_is_counted(before.collection, after.collection, first, earlier, later, object)
 }
 
+// Only the object's fate has changed. If it was undone, it lies past the others that were, so it's
+// now the latest.
 proof fn one_more_is_counted(
   before: Collection,
   after: Collection,

@@ -47,24 +47,16 @@ proof fn starting_is_live(collection: Collection, words: [u64]) {
   }
 }
 
+// The copy's fields are those of a live object, so whatever they point to is live too.
 proof fn moving_is_live(before: State, after: State, object: Int, target: Int, first: Image) {
   require before.collection.is_sound(before.words) and is_moved(before, after, object, target)
   require before.collection.is_faithful(before.words, first) and first.can_reach(object)
   claim after.collection.only_follows_live(after.words, first)
 
   end = object + word.words_of(before.words[object])
-  prove end <= before.collection.from.top
-  prove every field in object..end { before.words[field] == first.words[field] }
   prove every field in object + 1..end { first.can_reach(Int(first.words[field])) } by {
     field_is_reached(first, object, field)
   }
-
-  prove before.collection.only_follows_live(before.words, first)
-}
-
-proof fn slot_is_live(collection: Collection, words: [u64], slot: Int, first: Image) {
-  require collection.can_forward(words, slot) and collection.is_faithful(words, first)
-  claim first.can_reach(Int(words[slot]))
 }
 
 proof fn finishing_is_live(collection: Collection, words: [u64], first: Image) {

@@ -247,7 +247,6 @@ proof fn forwarding_is_sound(before: State, after: State, slot: Int, target: u64
       }
     } by {
       if word.is_header(before.words[object]) {
-        slot_is_live(collection, before.words, slot, first)
         moving_is_faithful(before, after, object, Int(target), first)
       }
 
