@@ -13,11 +13,14 @@
 5. Copying in bulk leaves the heap exactly as copying one object at a time would.
 6. Old space never holds more words than its capacity.
 7. A collection never allocates or frees real memory.
+8. A collection copies no young object that can't be reached from a root or from old space.
+9. A collection's statistics say exactly what it did, and the totals are their sum.
 
 ## Other rules
 - Old space is never collected. So an old object keeps what it points to alive even when it's dead itself, and a full old space stays full.
 - An undone promotion is tried again, and counted again, in each collection that the object survives.
 - A failed promotion's reason is `larger_than_old_space` if the object wouldn't fit in an empty old space, and otherwise `old_space_full`.
+- `last_failure` describes the latest promotion that was undone, and its `words_free` is the room that old space had at that moment. The totals keep it until another is undone.
 - The statistics count a word as 8 bytes and include headers. What's copied includes what's promoted, and leaves out the part of a copy that was undone.
 - A field or a root holds nil, an object, or a number from -2^61 to 2^61 - 1. A tag has 8 bits, and a size 32.
 - An object starts in the nursery however large it is, so one that needs more than `young_words` is refused.

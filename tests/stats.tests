@@ -45,6 +45,7 @@ test "the totals add up each count, and keep the latest failure until there's an
 
   heap.set_root(1, :nil)
   expect heap.collect() == Stats { collections: 1 }
+  expect heap.totals.promotions_undone() == 2
   expect heap.totals == Stats {
     collections: 3,
     objects_copied: 4,
