@@ -1,6 +1,6 @@
 #!/bin/sh
-# Runs tests from a project that imports the package. The compiler lets code inside a package do
-# some things that an importer can't, such as compare records that have private fields.
+# Runs the demo and all of tests/ again, from a project that imports the package. The compiler lets
+# code inside a package do some things that an importer can't, such as compare private fields.
 set -eu
 
 package=$PWD
@@ -11,8 +11,8 @@ stet new "$scratch/importer" tool empty > /dev/null
 cd "$scratch/importer"
 stet add "$package" scope/promoter > /dev/null
 
-for name in helpers.tests identity.tests; do
-  sed 's|^import promoter|import scope/promoter|' "$package/tests/$name" > "src/$name"
+for file in "$package"/tests/*.tests "$package"/demo/*; do
+  sed 's|^import promoter|import scope/promoter|' "$file" > "src/${file##*/}"
 done
 
 stet test
