@@ -50,6 +50,9 @@ pub type Object {
   epoch: Int?,
 }
 
+// Two Objects that are still good are equal just when they refer to the same object.
+Object is Equal
+
 // Where an object is.
 pub type Place = nursery | survivor_space | old_space
 
