@@ -11,3 +11,10 @@ test "the least and greatest numbers read back" {
   number = each(-(1 << 61), -1, 0, (1 << 61) - 1)
   expect Word.unpack(pack_number(number)) == :number(number)
 }
+
+test "a pointer or a forwarding pointer reads back, whichever of its 62 bits are set" {
+  address = each(1, (1 << 48) - 1, 1 << 48, (1 << 62) - 1)
+  expect Word.unpack(u64(address)) is :pointer(target) and target == address
+  expect Word.unpack(0xc000_0000_0000_0000 + u64(address)) is :forwarding(moved)
+    and moved == address
+}
