@@ -8,6 +8,9 @@
 // Since every word says what it is, the collector can scan any range of words without knowing where
 // its objects start. And one range test tells whether a word is a pointer into a given space.
 
+// Importers can pack any Header, and unpack any word.
+must not panic
+
 const kind_shift = 62
 const number_kind: u64 = 1 << kind_shift
 const header_kind: u64 = 2 << kind_shift
@@ -61,6 +64,7 @@ pub fn Header.aged(self, limit: AgeLimit) -> Header {
 
 // A packed header whose age is under 3, aged without being taken apart.
 pub fn one_older(header: u64) -> u64 {
+  proved require is_header(header)
   claim if Header.unpack(header).pack() == header and Header.unpack(header).age < 3 {
     result == Header { ..Header.unpack(header), age: Header.unpack(header).age + 1 }.pack()
   }
