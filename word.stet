@@ -26,8 +26,8 @@ pub const nil: u64 = 0
 pub const first_address = 1
 pub const bytes_per_word = 8
 
-// The index of a word. The largest heap has far fewer than this.
-pub type Address = Int where 0 <= it < 1 << 48
+// The index of a word. It has all of a pointer's 62 bits, though the largest heap needs far fewer.
+pub type Address = Int where 0 <= it < 1 << kind_shift
 
 // A number that fits in a word beside the two bits of its kind.
 pub type Number = Int where -number_bias <= it < number_bias

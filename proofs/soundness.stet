@@ -210,7 +210,8 @@ spec fn is_evacuated(before: State, after: State, object: Int, target: Int) -> B
 // Forwarding the slot can't fail.
 proof fn has_room_for(collection: Collection, words: [u64], slot: Int) {
   require collection.can_forward(words, slot)
-  claim collection.stats.are_consistent() and collection.stats.objects_copied < 1 << 49
+  claim collection.stats.are_consistent()
+    and collection.stats.objects_copied <= collection.from.used()
   claim if word.is_forwarding(words[words[slot]]) {
     word.target_of(words[words[slot]]) < collection.old_space.end
   } else {
