@@ -1,3 +1,4 @@
+import promoter { Place }
 import system { FakeLog, FakeStdout }
 
 test "the demo shows cells surviving, being promoted and being undone" {
@@ -23,4 +24,13 @@ test "the demo shows cells surviving, being promoted and being undone" {
       cell 1 (old_space, age 2)
 
     """
+}
+
+test "a list can outgrow the nursery while old space has room" {
+  var heap = Heap.new(Config { young_words: 15, old_words: 300, age_limit: each(1, 2, 3) })
+  with Console = FakeStdout.new() {
+    for number in 0..20 { push(edit heap, i32(number)) }
+  }
+
+  expect Place.all.sum(place => heap.words_in(place)) == 60
 }
