@@ -1,4 +1,4 @@
-import promoter { Place }
+import promoter { AgeLimit, Place }
 import system { FakeLog, FakeStdout }
 
 test "the demo shows cells surviving, being promoted and being undone" {
@@ -33,4 +33,24 @@ test "a list can outgrow the nursery while old space has room" {
   }
 
   expect Place.all.sum(place => heap.words_in(place)) == 60
+}
+
+type Few = Int where 0 <= it <= 12
+type YoungCells = Int where 1 <= it <= 12
+
+test "a cell is refused only when live cells fill both the young half and old space" (
+  young_cells: YoungCells,
+  old_cells: Few,
+  age_limit: AgeLimit,
+  dead_cells_each: Few,
+) {
+  var heap = Heap.new(Config { young_words: 3 * young_cells, old_words: 3 * old_cells, age_limit })
+  with Console = FakeStdout.new() {
+    for number in 0..young_cells + old_cells {
+      for _ in 0..dead_cells_each { _ = new_cell(edit heap) }
+      push(edit heap, i32(number))
+    }
+
+    expect new_cell(edit heap) fails :nursery_full
+  }
 }
