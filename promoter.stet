@@ -172,7 +172,8 @@ pub fn Heap.new(config: Config) -> Heap {
 }
 
 // Makes an object in the nursery, with `size` fields that are all nil. This never collects, so
-// on :nursery_full, call `collect` and try once more.
+// on :nursery_full, call `collect` and try again, up to `age_limit` times. Survivors take up the
+// nursery's room until they're promoted.
 pub fn Heap.allocate(edit self, tag: u8, size: u32) -> Object fails Problem {
   claim succeeds == (size < old @young.free())
   claim if succeeds {

@@ -12,11 +12,16 @@ const list_root = 0
 // Makes a cell, and collects first if the nursery is full. That moves the young objects, so call
 // this before reading any Object from the heap.
 fn new_cell(edit heap: Heap) -> Object fails Problem {
-  heap.allocate(cell_tag, 2) catch :nursery_full {
-    stats = heap.collect()
-    report(heap, stats)
-    heap.allocate(cell_tag, 2)
+  // Survivors take up room until they're promoted, so one collection may not be enough.
+  for _ in 0..heap.config.age_limit {
+    return heap.allocate(cell_tag, 2) catch :nursery_full {
+      stats = heap.collect()
+      report(heap, stats)
+      continue
+    }
   }
+
+  heap.allocate(cell_tag, 2)
 }
 
 fn push(edit heap: Heap, number: i32) fails Problem {

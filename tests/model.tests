@@ -240,6 +240,21 @@ test "a cramped heap agrees with the graph" (
   world.run(80)
 }
 
+test "after age_limit collections in a row, another makes no more room" (
+  seed: u64,
+  young: u8,
+  old_words: u8,
+  age_limit: AgeLimit,
+) {
+  var world = World.new(seed, Config { young_words: young, old_words, age_limit, roots: 3 })
+  for _ in 0..30 { world.step() }
+  for _ in 0..age_limit { world.collect() }
+
+  survivor_words = world.heap.words_in(:survivor_space)
+  world.collect()
+  expect world.heap.words_in(:survivor_space) == survivor_words
+}
+
 test "a roomy heap agrees with the graph" {
   config = Config { young_words: 1500, old_words: 1000, age_limit: each(1, 2, 3), roots: 6 }
   var world = World.new(each(1, 2, 3), config)
