@@ -8,9 +8,6 @@
 // Since every word says what it is, the collector can scan any range of words without knowing where
 // its objects start. And one range test tells whether a word is a pointer into a given space.
 
-// Importers can pack any Header, and unpack any word.
-must not panic
-
 const kind_shift = 62
 const number_kind: u64 = 1 << kind_shift
 const header_kind: u64 = 2 << kind_shift
@@ -42,29 +39,36 @@ pub data Header { tag: u8, size: u32, age: Age }
 pub fn Header.pack(self) -> u64 {
   // A header reads back as it was, and is never mistaken for another kind of word.
   claim is_header(result) and Header.unpack(result) == self
+  claim never panics
 
   header_kind | (u64(@size) << size_shift) | (u64(@tag) << tag_shift) | u64(@age)
 }
 
 pub fn Header.unpack(word: u64) -> Header {
+  claim never panics
+
   Header { tag: u8.wrap(word >> tag_shift), size: u32.wrap(word >> size_shift), age: Int(word & 3) }
 }
 
 // The words that the object takes up, including this header.
-pub fn Header.words(self) -> Int { Int(@size) + 1 }
+pub fn Header.words(self) -> Int {
+  claim never panics
+
+  Int(@size) + 1
+}
 
 // The header of an object that has survived one more collection.
 pub fn Header.aged(self, limit: AgeLimit) -> Header {
   claim result.age <= limit
   claim result.age == if @age < limit { @age + 1 } else { limit }
   claim result.tag == @tag and result.size == @size
+  claim never panics
 
   Header { ..self, age: min(@age + 1, limit) }
 }
 
 // A packed header whose age is under 3, aged without being taken apart.
 pub fn one_older(header: u64) -> u64 {
-  proved require is_header(header)
   claim if Header.unpack(header).pack() == header and Header.unpack(header).age < 3 {
     result == Header { ..Header.unpack(header), age: Header.unpack(header).age + 1 }.pack()
   }
@@ -127,6 +131,8 @@ pub spec fn aged(header: u64, limit: AgeLimit) -> u64 {
 pub type Word = nil | pointer(Address) | number(Number) | header(Header) | forwarding(Address)
 
 pub fn Word.unpack(word: u64) -> Word {
+  claim never panics
+
   if word == nil { return :nil }
   if word < number_kind { return :pointer(Address(word)) }
   if word < header_kind { return :number(Int(word - number_kind) - number_bias) }
