@@ -104,6 +104,7 @@ pub type Heap {
   claim @old_space.capacity() == @config.old_words
   // Every object is whole, and every pointer leads to one.
   claim @image().is_sound() and @image().is_covered_by(@cards)
+  claim @forwards_to_objects()
   // Old space holds just what the totals say was promoted, and only a collection changes them.
   claim @totals.bytes_promoted == @old_space.used() * 8
   claim every pub method except [collect] { @totals == old @totals }
@@ -122,10 +123,24 @@ spec fn Heap.image(self) -> Image {
   }
 }
 
+// Each forwarding pointer that the last collection left leads straight to an object.
+spec fn Heap.forwards_to_objects(self) -> Bool {
+  every address, value in @words {
+    if @idle.has(address) and word.is_forwarding(value) {
+      @image().is_object(word.target_of(value))
+    }
+  }
+}
+
 // Whether the Object is still good, and there's an object at its address.
 spec fn Heap.has(self, object: Object) -> Bool {
   (object.epoch is none or object.epoch == @totals.collections)
     and @image().is_object(object.address)
+}
+
+// Whether this is the one Object that the heap gives out for an object.
+spec fn Heap.has_issued(self, object: Object) -> Bool {
+  @has(object) and (object.epoch is none) == @old_space.has(object.address)
 }
 
 spec fn Heap.has_field(self, object: Object, index: Int) -> Bool {
@@ -177,7 +192,7 @@ pub fn Heap.new(config: Config) -> Heap {
 pub fn Heap.allocate(edit self, tag: u8, size: u32) -> Object fails Problem {
   claim succeeds == (size < old @young.free())
   claim if succeeds {
-    @has(result)
+    @has_issued(result)
       and Header.unpack(@words[result.address]) == Header { tag, size, age: 0 }
       and every field in result.address + 1..result.address + 1 + size { @words[field] == word.nil }
   }
@@ -210,6 +225,11 @@ pub fn Heap.collect(edit self) -> Stats {
   claim @image().is_collection_of((old self).image())
   claim @image().has_copied_just_the_live((old self).image())
   claim @idle == old @young and @config == old @config
+
+  // An Object that the caller has kept goes stale, unless it was in old space.
+  claim every object: Object {
+    if (old self).has_issued(object) { @has(object) == (old @old_space).has(object.address) }
+  }
 
   // It always finishes, unless a total has outgrown 64 bits.
   claim terminates
@@ -258,6 +278,8 @@ pub fn Heap.follow(self, object: Object) -> Object? fails Problem {
     succeeds and result is some(same) and same.address == object.address
   }
 
+  claim if succeeds and result is some(found) { @has_issued(found) }
+  claim if object.epoch != @totals.collections - 1 { succeeds == @has(object) }
   claim if object.epoch == @totals.collections - 1 {
     first = @words.get(object.address) else word.nil
     if not @idle.has(object.address) or word.is_value(first) {
@@ -307,6 +329,7 @@ pub fn Heap.header(self, object: Object) -> Header fails Problem {
 pub fn Heap.field(self, object: Object, index: Int) -> Value fails Problem {
   claim succeeds == @has_field(object, index)
   claim if succeeds { @has_in_slot(object.address + 1 + index, result) }
+  claim if succeeds and result is :object(found) { @has_issued(found) }
 
   @load(@field_slot(object, index))
 }
@@ -328,6 +351,7 @@ pub fn Heap.set_field(edit self, object: Object, index: Int, value: Value) fails
 pub fn Heap.root(self, index: Int) -> Value fails Problem {
   claim succeeds == (0 <= index < @config.roots)
   claim if succeeds { @has_in_slot(first_root + index, result) }
+  claim if succeeds and result is :object(found) { @has_issued(found) }
 
   @load(@root_slot(index))
 }
