@@ -108,6 +108,12 @@ pub type Heap {
   // Old space holds just what the totals say was promoted, and only a collection changes them.
   claim @totals.bytes_promoted == @old_space.used() * 8
   claim every pub method except [collect] { @totals == old @totals }
+  // The configuration never changes, and `follow` gives the same answers until the next collection.
+  claim every pub method { @config == old @config }
+  claim every pub method except [collect] {
+    @idle == old @idle
+      and every address in @idle.start..@idle.top { @words[address] == (old @words)[address] }
+  }
   // A call that's refused changes nothing.
   claim every pub method {
     if fails { identical(self, old self) }
@@ -170,6 +176,7 @@ spec fn Heap.has_only_set(self, before: Heap, slot: Int) -> Bool {
 
 pub fn Heap.new(config: Config) -> Heap {
   claim result.config == config and result.totals == Stats {}
+  claim result.young.used() == 0 and every value in result.words { value == word.nil }
 
   young = Space.new(first_root + config.roots, config.young_words)
   idle = Space.new(young.end, config.young_words)
@@ -198,6 +205,7 @@ pub fn Heap.allocate(edit self, tag: u8, size: u32) -> Object fails Problem {
   }
 
   // It only takes free words, so it can't damage another object.
+  claim identical(self, Heap { ..old self, words: @words, young: @young })
   claim if succeeds {
     result.address == old @young.top and @young.top == result.address + 1 + size
   }
@@ -224,7 +232,7 @@ pub fn Heap.collect(edit self) -> Stats {
   // No other object is copied.
   claim @image().is_collection_of((old self).image())
   claim @image().has_copied_just_the_live((old self).image())
-  claim @idle == old @young and @config == old @config
+  claim @idle == old @young
 
   // An Object that the caller has kept goes stale, unless it was in old space.
   claim every object: Object {

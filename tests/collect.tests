@@ -20,6 +20,18 @@ test "a live object is copied to the survivor space, and a dead one isn't" {
   expect heap.follow(live) == moved and heap.follow(moved) == moved and heap.follow(dead) is none
 }
 
+test "follow gives the same answers until the next collection, whatever else is called" {
+  var heap = small_heap()
+  (live, dead) = (build_in_root(edit heap, 0, [:nil]), build(edit heap, 1, []))
+  _ = heap.collect()
+  moved = object_in(heap.root(0))
+
+  newer = build_in_root(edit heap, 0, [:object(moved); 9])
+  heap.set_field(moved, 0, :object(newer))
+  expect heap.follow(live) == moved and heap.follow(dead) is none
+  expect heap.config == small_heap().config
+}
+
 test "an object that's shared, or in a cycle, is copied once" {
   var heap = small_heap()
   inner = build_in_root(edit heap, 0, [:nil])
