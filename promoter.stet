@@ -105,8 +105,11 @@ pub type Heap {
   // Every object is whole, and every pointer leads to one.
   claim @image().is_sound() and @image().is_covered_by(@cards)
   claim @forwards_to_objects()
+  claim every slot, value in @words {
+    if first_root <= slot < first_root + @config.roots { word.is_value(value) }
+  }
   // Old space holds just what the totals say was promoted, and only a collection changes them.
-  claim @totals.bytes_promoted == @old_space.used() * 8
+  claim @totals.bytes_promoted == @old_space.used() * 8 and @totals.collections >= 0
   claim every pub method except [collect] { @totals == old @totals }
   // The configuration never changes, and `follow` gives the same answers until the next collection.
   claim every pub method { @config == old @config }
@@ -177,6 +180,7 @@ spec fn Heap.has_only_set(self, before: Heap, slot: Int) -> Bool {
 pub fn Heap.new(config: Config) -> Heap {
   claim result.config == config and result.totals == Stats {}
   claim result.young.used() == 0 and every value in result.words { value == word.nil }
+  claim never panics
 
   young = Space.new(first_root + config.roots, config.young_words)
   idle = Space.new(young.end, config.young_words)
@@ -197,6 +201,7 @@ pub fn Heap.new(config: Config) -> Heap {
 // on :nursery_full, call `collect` and try again, up to `age_limit` times. Survivors take up the
 // nursery's room until they're promoted.
 pub fn Heap.allocate(edit self, tag: u8, size: u32) -> Object fails Problem {
+  claim never panics
   claim succeeds == (size < old @young.free())
   claim if succeeds {
     @has_issued(result)
@@ -282,6 +287,7 @@ pub fn Heap.collect(edit self) -> Stats {
 // Finds an object from just before the last collection, through its forwarding pointer. Returns
 // none if it died there. An Object that's still good is returned as it is.
 pub fn Heap.follow(self, object: Object) -> Object? fails Problem {
+  claim never panics
   claim if @has(object) {
     succeeds and result is some(same) and same.address == object.address
   }
@@ -310,12 +316,17 @@ pub fn Heap.follow(self, object: Object) -> Object? fails Problem {
 }
 
 pub fn Heap.place_of(self, object: Object) -> Place fails Problem {
+  claim never panics
+  claim succeeds == @has(object)
+  claim if succeeds { (result == :old_space) == @old_space.has(object.address) }
+
   address = @address_of(object)
   if address >= @old_space.start { return :old_space }
   if address < @nursery_start { :survivor_space } else { :nursery }
 }
 
 pub fn Heap.words_in(self, place: Place) -> Int {
+  claim never panics
   claim if place == :old_space { result == @old_space.used() <= @config.old_words }
 
   match place {
@@ -326,6 +337,7 @@ pub fn Heap.words_in(self, place: Place) -> Int {
 }
 
 pub fn Heap.header(self, object: Object) -> Header fails Problem {
+  claim never panics
   claim succeeds == @has(object)
   claim if succeeds {
     result == Header.unpack(@words[object.address]) and result.age <= @config.age_limit
@@ -335,6 +347,7 @@ pub fn Heap.header(self, object: Object) -> Header fails Problem {
 }
 
 pub fn Heap.field(self, object: Object, index: Int) -> Value fails Problem {
+  claim never panics
   claim succeeds == @has_field(object, index)
   claim if succeeds { @has_in_slot(object.address + 1 + index, result) }
   claim if succeeds and result is :object(found) { @has_issued(found) }
@@ -343,6 +356,7 @@ pub fn Heap.field(self, object: Object, index: Int) -> Value fails Problem {
 }
 
 pub fn Heap.set_field(edit self, object: Object, index: Int, value: Value) fails Problem {
+  claim never panics
   claim succeeds == ((old self).has_field(object, index) and (old self).accepts(value))
   claim if succeeds {
     @has_in_slot(object.address + 1 + index, value)
@@ -357,6 +371,7 @@ pub fn Heap.set_field(edit self, object: Object, index: Int, value: Value) fails
 }
 
 pub fn Heap.root(self, index: Int) -> Value fails Problem {
+  claim never panics
   claim succeeds == (0 <= index < @config.roots)
   claim if succeeds { @has_in_slot(first_root + index, result) }
   claim if succeeds and result is :object(found) { @has_issued(found) }
@@ -365,6 +380,7 @@ pub fn Heap.root(self, index: Int) -> Value fails Problem {
 }
 
 pub fn Heap.set_root(edit self, index: Int, value: Value) fails Problem {
+  claim never panics
   claim succeeds == (0 <= index < @config.roots and (old self).accepts(value))
   claim if succeeds {
     @has_in_slot(first_root + index, value) and @has_only_set(old self, first_root + index)

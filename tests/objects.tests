@@ -1,6 +1,7 @@
-// Building object graphs, before any collection.
+// Building object graphs, and reading them back.
 
-import promoter { Config, Header, Heap }
+import promoter { Config, Header, Heap, Number }
+import ./helpers { build_in_root, object_in }
 
 fn small_heap() -> Heap { Heap.new(Config { young_words: 8, old_words: 8, roots: 2 }) }
 
@@ -21,6 +22,18 @@ test "fields and roots hold numbers and objects" {
 
   expect heap.field(pair, 0) == :number(-5) and heap.field(pair, 1) == :object(leaf)
   expect heap.root(0) == :nil and heap.root(1) == :object(pair)
+}
+
+test "any number stays as it was stored, through each space" (number: Number) {
+  var heap = small_heap()
+  object = build_in_root(edit heap, 0, [:number(number)])
+  heap.set_root(1, heap.field(object, 0))
+
+  for _ in 0..=heap.config.age_limit {
+    expect heap.root(1) == :number(number)
+    expect heap.field(object_in(heap.root(0)), 0) == :number(number)
+    _ = heap.collect()
+  }
 }
 
 test "the nursery can be filled to its last word, and no further" {
