@@ -143,6 +143,7 @@ fn Collection.forward_copies(edit self, edit words: [u64], first_promoted: Addre
 fn Collection.forward_slots(edit self, edit words: [u64], start: Address, end: Address) {
   proved require @is_sound(words) and @can_scan(words, start, end)
   claim @has_forwarded(words, old self, old words, start, end)
+  claim same as Collection.forward_one_by_one
 
   match @copying {
     :one_by_one => @forward_one_by_one(edit words, start, end)
