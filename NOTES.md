@@ -4,6 +4,7 @@
 - **What if the survivors don't fit in the survivor space?** The spec doesn't say, and an undone object needs somewhere to stay. So the young generation is two equal halves. A collection copies the survivors into the idle half, and the rest of that half is the next nursery. They always fit.
 - **When does an object "reach" the age limit?** Its age is the number of collections that it has survived. The collection that would bring it to the limit promotes it, so a limit of 1 promotes it the first time that it survives.
 - **How much is undone when old space runs out?** Only the promotion that didn't fit. Earlier ones stand, and a smaller object may still be promoted later in the same collection.
+- **Should a heap always refuse another heap's `Object`?** Today it refuses one only if it has no object at that address, or the Object is young and the two have had different numbers of collections. Two heaps with the same Config give out the same addresses, so a mix-up between them silently reads or writes the wrong object, and their Objects compare equal. Telling them apart needs an id for each heap, either from the caller or from a source of random numbers that every importer would have to grant.
 
 ## Rules that must always hold
 1. A header reads back with the tag, size and age that it was packed with.
@@ -15,6 +16,7 @@
 7. A collection never allocates or frees real memory.
 8. A collection copies no young object that can't be reached from a root or from old space.
 9. A collection's statistics say exactly what it did, and the totals are their sum.
+10. An `Object` that has moved or died is refused, and is never taken for another object of its heap.
 
 ## Other rules
 - Old space is never collected. So an old object keeps what it points to alive even when it's dead itself, and a full old space stays full.
@@ -25,4 +27,4 @@
 - A field or a root holds nil, an object, or a number from -2^61 to 2^61 - 1. A tag has 8 bits, and a size 32.
 - An object starts in the nursery however large it is, so one that needs more than `young_words` is refused.
 - Each capacity is at most 2^32 words. `Heap.new` takes all the memory at once, which is about 8 bytes times `roots + 2 * young_words + old_words`, and the program ends if the machine can't give that.
-- An `Object` is only for the heap that it came from. Another heap refuses it, unless it happens to have an object at that address.
+- `Word.unpack` takes any 64 bits. It ignores bits 42 to 61 of a header, which a heap never sets.
