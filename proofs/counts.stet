@@ -54,7 +54,6 @@ proof fn moving_is_counted(before: State, after: State, object: Int, target: Int
 
   earlier = before.collection.image(before.words, before.collection.survivors)
   later = after.collection.image(after.words, after.collection.survivors)
-  prove first.words[object] == before.words[object]
 
   one_more_is_counted(before.collection, after.collection, first, earlier, later, object)
 }
