@@ -1,10 +1,7 @@
 # Notes
 
 ## Open questions about the spec
-- **What if the survivors don't fit in the survivor space?** The spec doesn't say, and an undone object needs somewhere to stay. So the young generation is two equal halves. A collection copies the survivors into the idle half, and the rest of that half is the next nursery. They always fit.
-- **When does an object "reach" the age limit?** Its age is the number of collections that it has survived. The collection that would bring it to the limit promotes it, so a limit of 1 promotes it the first time that it survives.
-- **How much is undone when old space runs out?** Only the promotion that didn't fit. Earlier ones stand, and a smaller object may still be promoted later in the same collection.
-- **Should a heap always refuse another heap's `Object`?** Today it refuses one only if it has no object at that address, or the Object is young and the two have had different numbers of collections. Two heaps with the same Config give out the same addresses, so a mix-up between them silently reads or writes the wrong object, and their Objects compare equal. Telling them apart needs an id for each heap, either from the caller or from a source of random numbers that every importer would have to grant.
+None.
 
 ## Rules that must always hold
 1. A header reads back with the tag, size and age that it was packed with.
@@ -14,17 +11,29 @@
 5. Copying in bulk leaves the heap exactly as copying one object at a time would.
 6. Old space never holds more words than its capacity.
 7. A collection never allocates or frees real memory.
-8. A collection copies no young object that can't be reached from a root or from old space.
+8. A minor collection copies no young object that can't be reached from a root or from old space.
 9. A collection's statistics say exactly what it did, and the totals are their sum.
-10. An `Object` that has moved or died is refused, and is never taken for another object of its heap.
+10. An `Object` that has moved or died is refused, and is never taken for another object of its heap, however old space has been packed since.
+11. A full collection never loses, duplicates or changes an object that I can reach from a root, and leaves no other object in any space.
+12. The statistics say exactly what was reclaimed and moved. Bytes promoted less bytes reclaimed is always what old space holds.
 
 ## Other rules
-- Old space is never collected. So an old object keeps what it points to alive even when it's dead itself, and a full old space stays full.
+- The young generation is two equal halves. A collection copies the survivors into the idle half, and the rest of that half is the next nursery.
+- An object's age is the number of collections that it has survived while young. The collection that brings it to the limit promotes it, so a limit of 1 promotes it the first time that it survives.
+- When old space runs out, only the promotion that didn't fit is undone. Earlier ones stand, and a smaller object may still be promoted later in the same collection.
+- Using an `Object` only with its own heap is the caller's job.
+- A minor collection treats every old object as live, so a dead one keeps what it points to alive until a full collection.
+- A full collection packs the old objects that it keeps from the start of old space, in the order that they had, and the rest of old space reads as nil. It then treats the young ones that it keeps as a minor collection would, with the room that it has just reclaimed.
+- A full collection works when old space is completely full, and its time grows in line with the heap's size, whatever the graph's shape or depth.
+- A full collection makes every `Object` stale, even one that didn't move. `follow` takes one that was good just before it, until the next collection of either kind.
+- A full collection counts as one collection, and as one full collection. Reclaimed and moved count only old objects, and copied, promoted and undone only young ones. An object has moved if its address has changed.
+- `allocate_collecting` collects nothing if the object fits, or never could. Otherwise it runs rounds until the object fits, at most `age_limit` of them. A round is a minor collection, and then a full one if that undid any promotion, for either reason, even if the object now fits.
+- If there's still no room, `allocate_collecting` is refused as `nursery_full`, and its collections stand. No other refusal changes a heap.
 - An undone promotion is tried again, and counted again, in each collection that the object survives.
 - A failed promotion's reason is `larger_than_old_space` if the object wouldn't fit in an empty old space, and otherwise `old_space_full`.
 - `last_failure` describes the latest promotion that was undone, and its `words_free` is the room that old space had at that moment. The totals keep it until another is undone.
 - The statistics count a word as 8 bytes and include headers. What's copied includes what's promoted, and leaves out the part of a copy that was undone.
 - A field or a root holds nil, an object, or a number from -2^61 to 2^61 - 1. A tag has 8 bits, and a size 32.
 - An object starts in the nursery however large it is, so one that needs more than `young_words` is refused.
-- Each capacity is at most 2^32 words. `Heap.new` takes all the memory at once, which is about 8 bytes times `roots + 2 * young_words + old_words`, and the program ends if the machine can't give that.
+- Each capacity is at most 2^32 words. `Heap.new` takes all the memory at once, including what a full collection needs, and the program ends if the machine can't give that.
 - `Word.unpack` takes any 64 bits. It ignores bits 42 to 61 of a header, which a heap never sets.
