@@ -6,9 +6,11 @@ pub type Reason = old_space_full | larger_than_old_space
 pub data FailedPromotion { reason: Reason, tag: u8, words_needed: Int, words_free: Int }
 
 pub data Stats {
+  // The collections of both kinds, and how many of them were full.
   collections: Int = 0,
-  // These count the copies in both the survivor space and old space, with their headers. They
-  // leave out the part of a copy that was undone.
+  full_collections: Int = 0,
+  // These count the copies of young objects in both the survivor space and old space, with their
+  // headers. They leave out the part of a copy that was undone.
   objects_copied: Int = 0,
   bytes_copied: Int = 0,
   // The part of those that went to old space.
@@ -18,6 +20,11 @@ pub data Stats {
   undone_old_space_full: Int = 0,
   undone_larger_than_old_space: Int = 0,
   last_failure: FailedPromotion? = none,
+  // The old objects that a full collection dropped, and those whose address it changed.
+  objects_reclaimed: Int = 0,
+  bytes_reclaimed: Int = 0,
+  objects_moved: Int = 0,
+  bytes_moved: Int = 0,
 }
 
 pub fn Stats.promotions_undone(self) -> Int {
@@ -38,6 +45,7 @@ pub fn Stats.add(edit self, later: Stats) {
   claim @is_sum_of(old self, later)
 
   @collections += later.collections
+  @full_collections += later.full_collections
   @objects_copied += later.objects_copied
   @bytes_copied += later.bytes_copied
   @objects_promoted += later.objects_promoted
@@ -45,11 +53,16 @@ pub fn Stats.add(edit self, later: Stats) {
   @undone_old_space_full += later.undone_old_space_full
   @undone_larger_than_old_space += later.undone_larger_than_old_space
   @last_failure = later.last_failure else @last_failure
+  @objects_reclaimed += later.objects_reclaimed
+  @bytes_reclaimed += later.bytes_reclaimed
+  @objects_moved += later.objects_moved
+  @bytes_moved += later.bytes_moved
 }
 
 // Each count is the sum of the two, and the failure is the latest that either had.
 internal spec fn Stats.is_sum_of(self, earlier: Stats, later: Stats) -> Bool {
   @collections == earlier.collections + later.collections
+    and @full_collections == earlier.full_collections + later.full_collections
     and @objects_copied == earlier.objects_copied + later.objects_copied
     and @bytes_copied == earlier.bytes_copied + later.bytes_copied
     and @objects_promoted == earlier.objects_promoted + later.objects_promoted
@@ -59,6 +72,10 @@ internal spec fn Stats.is_sum_of(self, earlier: Stats, later: Stats) -> Bool {
       == earlier.undone_larger_than_old_space + later.undone_larger_than_old_space
     and @last_failure
       == if later.last_failure is none { earlier.last_failure } else { later.last_failure }
+    and @objects_reclaimed == earlier.objects_reclaimed + later.objects_reclaimed
+    and @bytes_reclaimed == earlier.bytes_reclaimed + later.bytes_reclaimed
+    and @objects_moved == earlier.objects_moved + later.objects_moved
+    and @bytes_moved == earlier.bytes_moved + later.bytes_moved
 }
 
 // No count is negative, and each promotion, whether or not it's undone, ends in a copy.
