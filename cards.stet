@@ -29,6 +29,11 @@ pub fn CardTable.mark(edit self, slot: Address) {
   @marks[(slot - @start) / card_words] = marked
 }
 
+// Marks every card that has a word before the address `top`.
+pub fn CardTable.mark_all(edit self, top: Address) {
+  @marks[..(top - @start).ceil_div(card_words)].fill(marked)
+}
+
 // Finds the first marked card from the address `from`, which is where a card starts, up to `top`.
 // Cleans it, and returns the start and end of its words.
 pub fn CardTable.take_marked(edit self, from: Address, top: Address) -> (Address, Address)? {

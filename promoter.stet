@@ -9,6 +9,7 @@ pub module
 
 import ./cards { CardTable }
 import ./collector { Collection }
+import ./compactor { Compaction }
 import ./image { Image }
 import ./report { is_report_of }
 import ./space { Space }
@@ -41,13 +42,14 @@ pub data Config {
   copying: Copying = :bulk,
 }
 
-// Refers to an object. Use it only with the heap that it came from. A collection moves every young
-// object, so afterward get a new Object from a root, a field or `follow`.
+// Refers to an object. Use it only with the heap that it came from. A minor collection moves every
+// young object, and a full one may move any, so afterward get a new Object from a root, a field or
+// `follow`.
 pub type Object {
   pub readonly address: Address,
-  // How many collections there had been when the object was at this address. An old object never
-  // moves, so it has none.
-  epoch: Int?,
+  is_old: Bool,
+  // How many collections that could move it there had been when the object was at this address.
+  epoch: Int,
 }
 
 // Two Objects that are still good are equal just when they refer to the same object.
@@ -95,6 +97,8 @@ pub type Heap {
   idle: Space,
   old_space: Space,
   cards: CardTable,
+  // An entry for each word, which is all the memory that a full collection needs.
+  table: List<Address>,
 }
   // The spaces have the sizes that were asked for, and are laid out as at the top of this file.
   claim @young.capacity() == @config.young_words and @idle.capacity() == @config.young_words
@@ -108,12 +112,13 @@ pub type Heap {
   claim every slot, value in @words {
     if first_root <= slot < first_root + @config.roots { word.is_value(value) }
   }
-  // Old space holds just what the totals say was promoted, and only a collection changes them.
-  claim @totals.bytes_promoted == @old_space.used() * 8 and @totals.collections >= 0
-  claim every pub method except [collect] { @totals == old @totals }
+  // Old space holds just what the totals say it should, and only a collection changes them.
+  claim @totals.bytes_promoted - @totals.bytes_reclaimed == @old_space.used() * 8
+  claim @totals.collections >= 0
+  claim every pub method except [collect, collect_full] { @totals == old @totals }
   // The configuration never changes, and `follow` gives the same answers until the next collection.
   claim every pub method { @config == old @config }
-  claim every pub method except [collect] {
+  claim every pub method except [collect, collect_full] {
     @idle == old @idle
       and every address in @idle.start..@idle.top { @words[address] == (old @words)[address] }
   }
@@ -143,13 +148,13 @@ spec fn Heap.forwards_to_objects(self) -> Bool {
 
 // Whether the Object is still good, and there's an object at its address.
 spec fn Heap.has(self, object: Object) -> Bool {
-  (object.epoch is none or object.epoch == @totals.collections)
+  object.epoch == (if object.is_old { @totals.full_collections } else { @totals.collections })
     and @image().is_object(object.address)
 }
 
 // Whether this is the one Object that the heap gives out for an object.
 spec fn Heap.has_issued(self, object: Object) -> Bool {
-  @has(object) and (object.epoch is none) == @old_space.has(object.address)
+  @has(object) and object.is_old == @old_space.has(object.address)
 }
 
 spec fn Heap.has_field(self, object: Object, index: Int) -> Bool {
@@ -194,6 +199,7 @@ pub fn Heap.new(config: Config) -> Heap {
     idle,
     old_space,
     cards: CardTable.new(old_space),
+    table: List<Address>.filled(words.size, 0),
   }
 }
 
@@ -284,6 +290,37 @@ pub fn Heap.collect(edit self) -> Stats {
   collection.stats
 }
 
+// Runs a full collection, and returns what it did. It keeps just the objects that a root leads to,
+// packs the old ones, and then treats the young ones as `collect` does. Every Object goes stale.
+pub fn Heap.collect_full(edit self) -> Stats {
+  claim never allocates
+  claim never frees
+
+  // Once old space has no dead object, a minor collection keeps only what a root leads to.
+  var stats = @compact()
+  stats.add(@collect())
+  stats
+}
+
+fn Heap.compact(edit self) -> Stats {
+  compaction = Compaction {
+    roots_end: first_root + @config.roots,
+    young: @young,
+    old_space: @old_space,
+  }
+
+  stats = compaction.run(edit @words, edit @table)
+  @old_space.release(stats.bytes_reclaimed / word.bytes_per_word)
+  @totals.add(stats)
+
+  // The last collection's forwarding pointers may lead to where an old object used to be.
+  @idle = Space.new(@idle.start, @idle.capacity())
+
+  // Slots have moved to other cards. The minor collection cleans those that needn't stay marked.
+  @cards.mark_all(@old_space.top)
+  stats
+}
+
 // Finds an object from just before the last collection, through its forwarding pointer. Returns
 // none if it died there. An Object that's still good is returned as it is.
 pub fn Heap.follow(self, object: Object) -> Object? fails Problem {
@@ -293,8 +330,8 @@ pub fn Heap.follow(self, object: Object) -> Object? fails Problem {
   }
 
   claim if succeeds and result is some(found) { @has_issued(found) }
-  claim if object.epoch != @totals.collections - 1 { succeeds == @has(object) }
-  claim if object.epoch == @totals.collections - 1 {
+  claim if object.is_old or object.epoch != @totals.collections - 1 { succeeds == @has(object) }
+  claim if not object.is_old and object.epoch == @totals.collections - 1 {
     first = @words.get(object.address) else word.nil
     if not @idle.has(object.address) or word.is_value(first) {
       fails :no_such_object
@@ -305,7 +342,10 @@ pub fn Heap.follow(self, object: Object) -> Object? fails Problem {
     }
   }
 
-  if object.epoch != @totals.collections - 1 { return @object_at(@address_of(object)) }
+  if object.is_old or object.epoch != @totals.collections - 1 {
+    return @object_at(@address_of(object))
+  }
+
   if not @idle.holds(u64(object.address)) { fail :no_such_object }
 
   match Word.unpack(@words[object.address]) {
@@ -391,12 +431,18 @@ pub fn Heap.set_root(edit self, index: Int, value: Value) fails Problem {
 }
 
 fn Heap.object_at(self, address: Address) -> Object {
-  Object { address, epoch: if address >= @old_space.start { none } else { @totals.collections } }
+  is_old = address >= @old_space.start
+  Object { address, is_old, epoch: @epoch(is_old) }
+}
+
+// Any collection moves a young object, but only a full one moves an old object.
+fn Heap.epoch(self, is_old: Bool) -> Int {
+  if is_old { @totals.full_collections } else { @totals.collections }
 }
 
 // Every Object that a caller passes is checked here, so that only a pointer to a header is stored.
 fn Heap.address_of(self, object: Object) -> Address fails Problem {
-  if object.epoch is some(epoch) and epoch != @totals.collections { fail :stale_object }
+  if object.epoch != @epoch(object.is_old) { fail :stale_object }
 
   address = object.address
   is_in_use = @young.holds(u64(address)) or @old_space.holds(u64(address))
