@@ -97,8 +97,12 @@ pub type Heap {
   idle: Space,
   old_space: Space,
   cards: CardTable,
-  // An entry for each word, which is all the memory that a full collection needs.
+  // An entry for each word, which is all the memory that a full collection needs. For old space as
+  // it was before the last one, `unpacked`, it has each object's new address, or nil if it died.
   table: List<Address>,
+  unpacked: Space,
+  // How many collections came before the last full one.
+  last_full: Int? = none,
 }
   // The spaces have the sizes that were asked for, and are laid out as at the top of this file.
   claim @young.capacity() == @config.young_words and @idle.capacity() == @config.young_words
@@ -200,6 +204,7 @@ pub fn Heap.new(config: Config) -> Heap {
     old_space,
     cards: CardTable.new(old_space),
     table: List<Address>.filled(words.size, 0),
+    unpacked: old_space,
   }
 }
 
@@ -310,6 +315,8 @@ fn Heap.compact(edit self) -> Stats {
   }
 
   stats = compaction.run(edit @words, edit @table)
+  @unpacked = @old_space
+  @last_full = @totals.collections
   @old_space.release(stats.bytes_reclaimed / word.bytes_per_word)
   @totals.add(stats)
 
@@ -321,8 +328,8 @@ fn Heap.compact(edit self) -> Stats {
   stats
 }
 
-// Finds an object from just before the last collection, through its forwarding pointer. Returns
-// none if it died there. An Object that's still good is returned as it is.
+// Finds an object from just before the last collection, of either kind. Returns none if it died
+// there. An Object that's still good is returned as it is.
 pub fn Heap.follow(self, object: Object) -> Object? fails Problem {
   claim never panics
   claim if @has(object) {
@@ -330,8 +337,8 @@ pub fn Heap.follow(self, object: Object) -> Object? fails Problem {
   }
 
   claim if succeeds and result is some(found) { @has_issued(found) }
-  claim if object.is_old or object.epoch != @totals.collections - 1 { succeeds == @has(object) }
-  claim if not object.is_old and object.epoch == @totals.collections - 1 {
+  claim if not @has_just_gone_stale(object) { succeeds == @has(object) }
+  claim if @has_just_gone_stale(object) and not object.is_old {
     first = @words.get(object.address) else word.nil
     if not @idle.has(object.address) or word.is_value(first) {
       fails :no_such_object
@@ -342,8 +349,11 @@ pub fn Heap.follow(self, object: Object) -> Object? fails Problem {
     }
   }
 
-  if object.is_old or object.epoch != @totals.collections - 1 {
-    return @object_at(@address_of(object))
+  if not @has_just_gone_stale(object) { return @object_at(@address_of(object)) }
+  if object.is_old {
+    if not @unpacked.holds(u64(object.address)) { fail :no_such_object }
+    address = @table[object.address]
+    return if address == 0 { none } else { @object_at(address) }
   }
 
   if not @idle.holds(u64(object.address)) { fail :no_such_object }
@@ -438,6 +448,12 @@ fn Heap.object_at(self, address: Address) -> Object {
 // Any collection moves a young object, but only a full one moves an old object.
 fn Heap.epoch(self, is_old: Bool) -> Int {
   if is_old { @totals.full_collections } else { @totals.collections }
+}
+
+// Whether it was the last collection that made the Object stale.
+fn Heap.has_just_gone_stale(self, object: Object) -> Bool {
+  object.epoch == @epoch(object.is_old) - 1
+    and (not object.is_old or @last_full == @totals.collections - 1)
 }
 
 // Every Object that a caller passes is checked here, so that only a pointer to a header is stored.

@@ -1,6 +1,8 @@
 // The full collection. Each test runs with both ways of copying.
 
-import promoter { AgeLimit, Capacity, Config, Copying, FailedPromotion, Header, Heap, Place, Stats }
+import promoter {
+  AgeLimit, Capacity, Config, Copying, FailedPromotion, Header, Heap, Object, Place, Stats,
+}
 import ./helpers { build, build_in_root, object_in }
 
 fn new_heap(young_words: Capacity, old_words: Capacity, age_limit: AgeLimit) -> Heap {
@@ -8,6 +10,8 @@ fn new_heap(young_words: Capacity, old_words: Capacity, age_limit: AgeLimit) -> 
 }
 
 fn old_start(heap: Heap) -> Int { heap.words.size - heap.config.old_words }
+
+fn in_root(heap: Heap, root: Int) -> Object { object_in(heap.root(root)) }
 
 // Puts a new object in a root, and collects until it's due for promotion.
 fn build_old(edit heap: Heap, root: Int, size: Size) {
@@ -20,8 +24,8 @@ fn build_old(edit heap: Heap, root: Int, size: Size) {
 fn heap_with_three_old_objects() -> Heap {
   var heap = new_heap(64, 16, 1)
   for root in 0..3 { build_old(edit heap, root, root + 1) }
-  heap.set_field(object_in(heap.root(0)), 0, heap.root(2))
-  heap.set_field(object_in(heap.root(2)), 0, :number(7))
+  heap.set_field(in_root(heap, 0), 0, heap.root(2))
+  heap.set_field(in_root(heap, 2), 0, :number(7))
   heap
 }
 
@@ -37,7 +41,7 @@ test "a dead old object is reclaimed, and the rest are packed in order" {
     bytes_moved: 32,
   }
 
-  (a, c) = (object_in(heap.root(0)), object_in(heap.root(2)))
+  (a, c) = (in_root(heap, 0), in_root(heap, 2))
   expect (a.address, c.address) == (old_start(heap), old_start(heap) + 2)
   expect heap.field(a, 0) == :object(c) and heap.field(c, 0) == :number(7)
   expect heap.header(c) == Header { tag: 0, size: 3, age: 1 }
@@ -51,13 +55,13 @@ test "a dead old object is reclaimed, and the rest are packed in order" {
 
 test "every Object goes stale, even if it didn't move or another object has its address" {
   var heap = heap_with_three_old_objects()
-  kept = [0, 1, 2].map(root => object_in(heap.root(root))) + [build_in_root(edit heap, 3, [])]
+  kept = [0, 1, 2].map(root => in_root(heap, root)) + [build_in_root(edit heap, 3, [])]
   heap.set_root(1, :nil)
 
   for _ in 0..3 {
     _ = heap.collect_full()
-    expect object_in(heap.root(0)).address == kept[0].address
-    expect object_in(heap.root(2)).address == kept[1].address
+    expect in_root(heap, 0).address == kept[0].address
+    expect in_root(heap, 2).address == kept[1].address
     for object in kept {
       expect heap.header(object) fails :stale_object
       expect heap.set_root(4, :object(object)) fails :stale_object
@@ -66,12 +70,47 @@ test "every Object goes stale, even if it didn't move or another object has its 
   }
 }
 
+test "follow finds an Object from just before a full collection, until the next collection" {
+  var heap = heap_with_three_old_objects()
+  (live, dead) = (build_in_root(edit heap, 3, []), build(edit heap, 0, []))
+  (a, b, c) = (in_root(heap, 0), in_root(heap, 1), in_root(heap, 2))
+  heap.set_root(1, :nil)
+  _ = heap.collect_full()
+
+  // Other calls don't change the answers.
+  _ = build_in_root(edit heap, 4, [heap.root(0)])
+  (new_a, new_c, promoted) = (in_root(heap, 0), in_root(heap, 2), in_root(heap, 3))
+  expect heap.follow(a) == new_a and heap.follow(b) is none and heap.follow(c) == new_c
+  expect heap.follow(live) == promoted and heap.follow(dead) is none
+
+  is_full = each(false, true)
+  _ = if is_full { heap.collect_full() } else { heap.collect() }
+  for object in [a, b, c, live, dead] { expect heap.follow(object) fails :stale_object }
+
+  if not is_full {
+    expect heap.field(new_a, 0) == :object(new_c) and heap.field(new_c, 0) == :number(7)
+    expect heap.follow(new_c) == new_c
+  }
+}
+
+test "follow takes an old Object that was still good, however many minor collections it has seen" {
+  var heap = heap_with_three_old_objects()
+  young = build_in_root(edit heap, 3, [])
+  c = in_root(heap, 2)
+  heap.set_root(1, :nil)
+  for _ in 0..each(1, 2) { _ = heap.collect() }
+
+  _ = heap.collect_full()
+  expect heap.follow(c) == in_root(heap, 2)
+  expect heap.follow(young) fails :stale_object
+}
+
 // An old object and a new one point at each other. Root 0 is nil, and root 1 holds the new one.
 fn heap_with_cycle() -> Heap {
   var heap = new_heap(64, 16, 2)
   build_old(edit heap, 0, 1)
   young = build_in_root(edit heap, 1, [heap.root(0)])
-  heap.set_field(object_in(heap.root(0)), 0, :object(young))
+  heap.set_field(in_root(heap, 0), 0, :object(young))
   heap.set_root(0, :nil)
   heap
 }
@@ -93,7 +132,7 @@ test "a root that holds the young object of a cycle keeps the old one too" {
   expect heap.collect_full()
     == Stats { collections: 1, full_collections: 1, objects_copied: 1, bytes_copied: 16 }
 
-  young = object_in(heap.root(1))
+  young = in_root(heap, 1)
   expect heap.place_of(young) == :survivor_space and heap.header(young).age == 1
   expect heap.field(object_in(heap.field(young, 0)), 0) == :object(young)
 }
@@ -115,7 +154,7 @@ test "the room that's reclaimed is used at once" {
     bytes_promoted: 24,
   }
 
-  expect object_in(heap.root(1)).address == old_start(heap)
+  expect in_root(heap, 1).address == old_start(heap)
 }
 
 test "an old object that has moved to another card still keeps its young one alive" {
@@ -124,12 +163,12 @@ test "an old object that has moved to another card still keeps its young one ali
   build_old(edit heap, 1, 1)
   heap.set_root(0, :nil)
   young = build(edit heap, 9, [])
-  heap.set_field(object_in(heap.root(1)), 0, :object(young))
+  heap.set_field(in_root(heap, 1), 0, :object(young))
 
   stats = heap.collect_full()
   expect (stats.bytes_reclaimed, stats.bytes_moved, stats.bytes_copied) == (1608, 16, 8)
 
-  holder = object_in(heap.root(1))
+  holder = in_root(heap, 1)
   for (place, age) in [(Place.survivor_space, 1), (:survivor_space, 2), (:old_space, 3)] {
     held = object_in(heap.field(holder, 0))
     expect heap.place_of(held) == place and heap.header(held) == Header { tag: 9, size: 0, age }
