@@ -1,5 +1,6 @@
 // Runs random programs on a heap and on a plain graph, and compares the two after each collection.
-// The graph is written from the spec, and doesn't predict addresses or the order of copying.
+// The graph is written from the spec, and doesn't predict the order of copying, so the only
+// addresses that it predicts are those of the old objects that a full collection packs.
 
 import promoter {
   AgeLimit, Config, FailedPromotion, Header, Heap, Object, Place, Stats, Value, Word,
@@ -18,10 +19,15 @@ data World {
   nodes: List<Node> = [],
   // What each collection so far has done.
   history: List<Stats> = [],
+  // The Objects that the last collection made stale, and those that earlier ones did.
+  just_stale: List<Object> = [],
+  long_stale: List<Object> = [],
   rng: random.Rng,
 }
 
 fn Node.words(self) -> Int { @cells.size + 1 }
+
+fn Node.is_old(self) -> Bool { @object is not none and @place == :old_space }
 
 fn World.new(seed: u64, config: Config) -> World {
   World {
@@ -45,11 +51,11 @@ fn World.words_in(self, place: Place) -> Int {
   @nodes.sum(node => if node.object is not none and node.place == place { node.words() } else { 0 })
 }
 
-// Nothing collects old space, so whatever an old object points to is live too.
-fn World.reachable(self) -> Set<Int> {
+// A minor collection takes every old object to be live, and so whatever it points to.
+fn World.reachable(self, is_full: Bool) -> Set<Int> {
   var seen = Set<Int>(), pending = copy @roots
   for id, node in @nodes {
-    if node.place == :old_space { pending.push(:link(id)) }
+    if not is_full and node.is_old() { pending.push(:link(id)) }
   }
 
   while pending.pop() is some(cell) {
@@ -59,18 +65,22 @@ fn World.reachable(self) -> Set<Int> {
   seen
 }
 
-fn World.collect(edit self) {
-  live = @reachable()
-  free_before = @old_words_free()
-  stats = @heap.collect()
+fn World.collect(edit self, is_full: Bool = false) {
+  live = @reachable(is_full)
+  stats = if is_full { @heap.collect_full() } else { @heap.collect() }
 
   var expected = Stats { collections: 1, last_failure: stats.last_failure }
+  if is_full { @pack(live, edit expected) }
+  free_before = @old_words_free() + expected.bytes_reclaimed / 8
+
+  @long_stale.append(replace(edit @just_stale, []))
   for id in 0..@nodes.size {
     before = @nodes[id].object else continue
+    if is_full or not @nodes[id].is_old() { @just_stale.push(before) }
     @nodes[id].object = @heap.follow(before)
     expect (@nodes[id].object is not none) == live.has(id)
     if @nodes[id].place == :old_space {
-      expect @object(id) == before
+      if not is_full { expect @object(id) == before }
     } else if live.has(id) {
       expect @object(id).address != before.address
       expect Word.unpack(@heap.words[before.address]) == :forwarding(@object(id).address)
@@ -83,6 +93,39 @@ fn World.collect(edit self) {
   @history.push(stats)
   @check_totals()
   @check()
+  @check_stale()
+}
+
+// Counts the old nodes that a full collection reclaims and moves, and checks where the rest went.
+fn World.pack(self, live: Set<Int>, edit stats: Stats) {
+  stats.full_collections = 1
+  ids = List.filled_by(@nodes.size, id => id).filter(id => @nodes[id].is_old())
+  var next = @heap.words.size - @heap.config.old_words
+  for id in ids.sorted_by(each_id => @object(each_id).address) {
+    words = @nodes[id].words()
+    if not live.has(id) {
+      stats.objects_reclaimed += 1
+      stats.bytes_reclaimed += 8 * words
+      continue
+    }
+
+    expect @heap.follow(@object(id))?.address == next
+    if @object(id).address != next {
+      stats.objects_moved += 1
+      stats.bytes_moved += 8 * words
+    }
+
+    next += words
+  }
+}
+
+// Only the latest are tried of those that have long been stale, to keep a long run quick.
+fn World.check_stale(self) {
+  for object in @just_stale { expect @heap.header(object) fails :stale_object }
+  for object in @long_stale.last_items(100) {
+    expect @heap.header(object) fails :stale_object
+    expect @heap.follow(object) fails :stale_object
+  }
 }
 
 fn World.old_words_free(self) -> Int { @heap.config.old_words - @words_in(:old_space) }
@@ -105,6 +148,7 @@ fn World.check_failure(self, reported: FailedPromotion?, free_before: Int) {
 fn World.check_totals(self) {
   expect @heap.totals == Stats {
     collections: @history.size,
+    full_collections: @history.sum(stats => stats.full_collections),
     objects_copied: @history.sum(stats => stats.objects_copied),
     bytes_copied: @history.sum(stats => stats.bytes_copied),
     objects_promoted: @history.sum(stats => stats.objects_promoted),
@@ -112,6 +156,10 @@ fn World.check_totals(self) {
     undone_old_space_full: @history.sum(stats => stats.undone_old_space_full),
     undone_larger_than_old_space: @history.sum(stats => stats.undone_larger_than_old_space),
     last_failure: @history.filter_map(stats => stats.last_failure).last(),
+    objects_reclaimed: @history.sum(stats => stats.objects_reclaimed),
+    bytes_reclaimed: @history.sum(stats => stats.bytes_reclaimed),
+    objects_moved: @history.sum(stats => stats.objects_moved),
+    bytes_moved: @history.sum(stats => stats.bytes_moved),
   }
 }
 
@@ -157,6 +205,8 @@ fn World.check(self) {
   for index, cell in @roots { expect @heap.root(index) == @value(cell) }
   for place in Place.all { expect @heap.words_in(place) == @words_in(place) }
   expect @words_in(:old_space) <= @heap.config.old_words
+  expect @heap.totals.bytes_promoted - @heap.totals.bytes_reclaimed == 8 * @words_in(:old_space)
+  expect @heap.words.last_items(@old_words_free()).all(word => Word.unpack(word) == :nil)
 }
 
 // Returns the new node, or none if the heap was right to refuse it.
@@ -225,6 +275,11 @@ fn World.step(edit self) {
   }
 }
 
+// Mixes full collections in with the other steps.
+fn World.any_step(edit self) {
+  if @rng.below(10) == 0 { @collect(is_full: true) } else { @step() }
+}
+
 fn World.run(edit self, steps: Size) {
   for _ in 0..steps { @step() }
   @collect()
@@ -264,6 +319,24 @@ test "a roomy heap agrees with the graph" {
   expect world.heap.totals.objects_promoted > 0 and world.heap.totals.undone_old_space_full > 0
 }
 
+test "a cramped heap agrees with the graph through collections of both kinds" (
+  seed: u64,
+  young: u8,
+  old_words: u8,
+  age_limit: AgeLimit,
+) {
+  var world = World.new(seed, Config { young_words: young, old_words, age_limit, roots: 3 })
+  for _ in 0..80 { world.any_step() }
+  world.collect(is_full: true)
+}
+
+test "a roomy heap agrees with the graph through collections of both kinds" {
+  config = Config { young_words: 1500, old_words: 400, age_limit: each(1, 2, 3), roots: 12 }
+  var world = World.new(each(1, 2, 3), config)
+  for _ in 0..400 { world.any_step() }
+  expect world.heap.totals.objects_reclaimed > 0 and world.heap.totals.objects_moved > 0
+}
+
 test "copying in bulk leaves every word as copying one by one does" (
   seed: u64,
   age_limit: AgeLimit,
@@ -274,6 +347,12 @@ test "copying in bulk leaves every word as copying one by one does" (
   for _ in 0..60 {
     bulk.step()
     plain.step()
+    expect bulk.heap.words == plain.heap.words and bulk.heap.totals == plain.heap.totals
+  }
+
+  for _ in 0..40 {
+    bulk.any_step()
+    plain.any_step()
     expect bulk.heap.words == plain.heap.words and bulk.heap.totals == plain.heap.totals
   }
 }
