@@ -61,7 +61,8 @@ pub type Place = nursery | survivor_space | old_space
 // What a field or a root holds.
 pub type Value = nil | number(Number) | object(Object)
 
-// Why a call was refused. Such a call changes nothing.
+// Why a call was refused. Such a call changes nothing, but that `allocate_collecting` may have
+// collected before it gave up.
 pub type Problem =
   | nursery_full
   | object_too_large
@@ -119,15 +120,17 @@ pub type Heap {
   // Old space holds just what the totals say it should, and only a collection changes them.
   claim @totals.bytes_promoted - @totals.bytes_reclaimed == @old_space.used() * 8
   claim @totals.collections >= 0
-  claim every pub method except [collect, collect_full] { @totals == old @totals }
+  claim every pub method except [collect, collect_full, allocate_collecting] {
+    @totals == old @totals
+  }
   // The configuration never changes, and `follow` gives the same answers until the next collection.
   claim every pub method { @config == old @config }
-  claim every pub method except [collect, collect_full] {
+  claim every pub method except [collect, collect_full, allocate_collecting] {
     @idle == old @idle
       and every address in @idle.start..@idle.top { @words[address] == (old @words)[address] }
   }
-  // A call that's refused changes nothing.
-  claim every pub method {
+  // A call that's refused changes nothing. `allocate_collecting` has its own claim about that.
+  claim every pub method except [allocate_collecting] {
     if fails { identical(self, old self) }
   }
 
@@ -208,9 +211,8 @@ pub fn Heap.new(config: Config) -> Heap {
   }
 }
 
-// Makes an object in the nursery, with `size` fields that are all nil. This never collects, so
-// on :nursery_full, call `collect` and try again, up to `age_limit` times. Survivors take up the
-// nursery's room until they're promoted.
+// Makes an object in the nursery, with `size` fields that are all nil. Unlike
+// `allocate_collecting`, this never collects.
 pub fn Heap.allocate(edit self, tag: u8, size: u32) -> Object fails Problem {
   claim never panics
   claim succeeds == (size < old @young.free())
@@ -242,7 +244,23 @@ pub fn Heap.allocate(edit self, tag: u8, size: u32) -> Object fails Problem {
   @object_at(address)
 }
 
-// Runs a minor collection, and returns what it did.
+// Makes an object as `allocate` does, but collects first if it must, so any Object from before the
+// call may go stale. If it's refused as :nursery_full, its collections stand.
+pub fn Heap.allocate_collecting(edit self, tag: u8, size: u32) -> Object fails Problem {
+  claim if not old @young.free() <= size < @config.young_words {
+    @totals == old @totals and if fails { identical(self, old self) }
+  }
+
+  // Survivors take up the nursery's room until they're promoted, so one round may not be enough.
+  for _ in 0..@config.age_limit {
+    if size < @young.free() or size >= @young.capacity() { break }
+    if @collect().promotions_undone() > 0 { _ = @collect_full() }
+  }
+
+  @allocate(tag, size)
+}
+
+// Runs a minor collection, and returns what it did. It takes every old object to be live.
 pub fn Heap.collect(edit self) -> Stats {
   // Each object that could be reached has one copy, and what pointed to it now points there.
   // No other object is copied.

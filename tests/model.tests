@@ -3,7 +3,7 @@
 // addresses that it predicts are those of the old objects that a full collection packs.
 
 import promoter {
-  AgeLimit, Config, FailedPromotion, Header, Heap, Object, Place, Stats, Value, Word,
+  AgeLimit, Config, FailedPromotion, Header, Heap, Object, Place, Problem, Stats, Value, Word,
 }
 import random
 
@@ -209,14 +209,21 @@ fn World.check(self) {
   expect @heap.words.last_items(@old_words_free()).all(word => Word.unpack(word) == :nil)
 }
 
+fn World.has_room_for(self, size: Size) -> Bool {
+  @words_in(:nursery) + @words_in(:survivor_space) + size < @heap.config.young_words
+}
+
+fn refusal_of(config: Config, size: Size) -> Problem {
+  if size >= config.young_words { :object_too_large } else { :nursery_full }
+}
+
 // Returns the new node, or none if the heap was right to refuse it.
 fn World.allocate(edit self, size: Size) -> Int? {
   tag = u8(@rng.below(256))
-  fits = @words_in(:nursery) + @words_in(:survivor_space) + size < @heap.config.young_words
+  fits = @has_room_for(size)
   object = @heap.allocate(tag, u32(size)) catch problem {
     expect not fits
-    expect problem
-      == if size >= @heap.config.young_words { :object_too_large } else { :nursery_full }
+    expect problem == refusal_of(@heap.config, size)
     return none
   }
 
@@ -308,6 +315,48 @@ test "after age_limit collections in a row, another makes no more room" (
   survivor_words = world.heap.words_in(:survivor_space)
   world.collect()
   expect world.heap.words_in(:survivor_space) == survivor_words
+}
+
+test "the allocation that collects runs the rounds that a caller would, and no more" (
+  seed: u64,
+  young: u8,
+  old_words: u8,
+  age_limit: AgeLimit,
+) {
+  var world = World.new(seed, Config { young_words: young, old_words, age_limit, roots: 3 })
+  for _ in 0..12 {
+    for _ in 0..5 { world.step() }
+    var heap = copy world.heap
+    size = world.rng.below(young + 2)
+    is_made = is_allocated_collecting(edit heap, size)
+
+    var rounds = 0
+    while size < young and not world.has_room_for(size) and rounds < age_limit {
+      world.collect()
+      if world.history.last()?.last_failure is not none { world.collect(is_full: true) }
+      rounds += 1
+    }
+
+    expect is_made == world.has_room_for(size)
+    var expected = copy world.heap
+    if is_made { _ = expected.allocate(0, u32(size)) }
+    expect heap.words == expected.words and heap.totals == expected.totals
+
+    // It never gives up while garbage is in the way.
+    if not is_made and size < young {
+      expect heap.collect_full().objects_reclaimed == 0
+      expect heap.allocate(0, u32(size)) fails :nursery_full
+    }
+  }
+}
+
+fn is_allocated_collecting(edit heap: Heap, size: Size) -> Bool {
+  _ = heap.allocate_collecting(0, u32(size)) catch problem {
+    expect problem == refusal_of(heap.config, size)
+    return false
+  }
+
+  true
 }
 
 test "a roomy heap agrees with the graph" {

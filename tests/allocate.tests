@@ -1,0 +1,52 @@
+// The allocation that collects. test/queue.stet runs it for two million cells.
+
+import promoter { Config, Copying, Header, Heap }
+
+fn small_heap() -> Heap {
+  Heap.new(Config { young_words: 8, old_words: 8, age_limit: 2, copying: each(Copying.all) })
+}
+
+// Puts a new object of four words in a root.
+fn keep(edit heap: Heap, root: Int) {
+  object = heap.allocate_collecting(0, 3)
+  heap.set_root(root, :object(object))
+}
+
+fn collections(heap: Heap) -> (Int, Int) { (heap.totals.collections, heap.totals.full_collections) }
+
+test "an object that fits, or never could, is answered with no collection" {
+  var heap = small_heap()
+  first = heap.allocate_collecting(7, 3)
+  _ = heap.allocate_collecting(0, 3)
+  before = copy heap.words
+
+  expect heap.allocate_collecting(0, each(8, 0xffff_ffff)) fails :object_too_large
+  expect heap.words == before and collections(heap) == (0, 0)
+  expect heap.header(first) == Header { tag: 7, size: 3, age: 0 }
+}
+
+test "a heap runs out of memory, and recovers when a root is cleared" {
+  var heap = small_heap()
+  for root in 0..4 { keep(edit heap, root) }
+  expect collections(heap) == (2, 0)
+
+  expect keep(edit heap, 4) fails :nursery_full
+  expect collections(heap) == (5, 1) and heap.totals.promotions_undone() == 4
+
+  expect heap.allocate_collecting(0, 8) fails :object_too_large
+  expect collections(heap) == (5, 1)
+
+  heap.set_root(0, :nil)
+  keep(edit heap, 4)
+  expect collections(heap) == (7, 2)
+  expect (heap.totals.bytes_reclaimed, heap.totals.bytes_moved) == (32, 32)
+}
+
+test "a promotion undone for either reason brings a full collection, even if the object now fits" {
+  var heap = Heap.new(Config { young_words: 8, old_words: each(3, 4), age_limit: 1 })
+  for root in 0..2 { keep(edit heap, root) }
+  if heap.config.old_words == 3 { heap.set_root(1, :nil) }
+
+  _ = heap.allocate_collecting(0, 3)
+  expect collections(heap) == (2, 1)
+}
