@@ -1,4 +1,5 @@
-// Grows a linked list until old space fills, and shows what each collection does with its cells.
+// Grows a linked list until old space fills, and then drops a cell and reclaims its room. It shows
+// what the collections do with the cells.
 
 import promoter { Config, Heap, Object, Problem, Stats, Value }
 
@@ -9,19 +10,13 @@ const next_field = 1
 
 const list_root = 0
 
-// Makes a cell, and collects first if the nursery is full. That moves the young objects, so call
+// Makes a cell, and collects first if the nursery is full. That may move any object, so call
 // this before reading any Object from the heap.
 fn new_cell(edit heap: Heap) -> Object fails Problem {
-  // Survivors take up room until they're promoted, so one collection may not be enough.
-  for _ in 0..heap.config.age_limit {
-    return heap.allocate(cell_tag, 2) catch :nursery_full {
-      stats = heap.collect()
-      report(heap, stats)
-      continue
-    }
-  }
-
-  heap.allocate(cell_tag, 2)
+  before = heap.totals.collections
+  cell = heap.allocate_collecting(cell_tag, 2)
+  if heap.totals.collections > before { report(heap, "Totals after an allocation", heap.totals) }
+  cell
 }
 
 fn push(edit heap: Heap, number: i32) fails Problem {
@@ -31,16 +26,33 @@ fn push(edit heap: Heap, number: i32) fails Problem {
   heap.set_root(list_root, :object(cell))
 }
 
+// Takes the cell with this number out of the list, if there's one after the first.
+fn unlink(edit heap: Heap, number: i32) fails Problem {
+  var current: Value = heap.root(list_root)
+  while current is :object(cell) and heap.field(cell, next_field) is :object(next) {
+    if heap.field(next, number_field) == :number(number) {
+      heap.set_field(cell, next_field, heap.field(next, next_field))
+      return
+    }
+
+    current = :object(next)
+  }
+}
+
 fn describe(heap: Heap, cell: Object) -> Text fails Problem {
   :number(number) = heap.field(cell, number_field) else panic("every cell has a number")
   "{number} ({heap.place_of(cell).name}, age {heap.header(cell).age})"
 }
 
-fn report(heap: Heap, stats: Stats) fails Problem {
+fn report(heap: Heap, title: Str, stats: Stats) fails Problem {
   Console.print(
-    "Collection {heap.totals.collections}: {stats.bytes_copied} bytes copied, "
+    "{title}: {stats.bytes_copied} bytes copied, "
       + "{stats.objects_promoted} promoted, {stats.promotions_undone()} undone"
   )
+
+  if stats.full_collections > 0 {
+    Console.print("  {stats.bytes_reclaimed} bytes reclaimed, {stats.bytes_moved} moved")
+  }
 
   if stats.last_failure is some(failure) {
     Console.print(
@@ -66,6 +78,11 @@ fn main() fails Problem {
   }
 
   // The last two cells are now due for promotion, but old space has no room for them.
-  stats = heap.collect()
-  report(heap, stats)
+  minor = heap.collect()
+  report(heap, "A minor collection", minor)
+
+  // Only a full collection finds that an old cell has died. A young one gets its room at once.
+  unlink(edit heap, 2)
+  full = heap.collect_full()
+  report(heap, "A full collection, without cell 2", full)
 }

@@ -1,26 +1,32 @@
 import promoter { AgeLimit, Place }
 import system { FakeLog, FakeStdout }
 
-test "the demo shows cells surviving, being promoted and being undone" {
+test "the demo shows cells surviving, being promoted, being undone and being reclaimed" {
   var stdout = FakeStdout.new()
   with Console = edit stdout, Log = FakeLog.new() { expect main() == 0 }
   expect stdout.out.utf8() == """
-    Collection 1: 48 bytes copied, 0 promoted, 0 undone
+    Totals after an allocation: 48 bytes copied, 0 promoted, 0 undone
       cell 2 (survivor_space, age 1)
       cell 1 (survivor_space, age 1)
-    Collection 2: 48 bytes copied, 2 promoted, 0 undone
+    Totals after an allocation: 96 bytes copied, 2 promoted, 0 undone
       cell 2 (old_space, age 2)
       cell 1 (old_space, age 2)
-    Collection 3: 48 bytes copied, 0 promoted, 0 undone
+    Totals after an allocation: 144 bytes copied, 2 promoted, 0 undone
       cell 4 (survivor_space, age 1)
       cell 3 (survivor_space, age 1)
       cell 2 (old_space, age 2)
       cell 1 (old_space, age 2)
-    Collection 4: 48 bytes copied, 0 promoted, 2 undone
+    A minor collection: 48 bytes copied, 0 promoted, 2 undone
       old_space_full: 3 words needed, 2 free
       cell 4 (survivor_space, age 2)
       cell 3 (survivor_space, age 2)
       cell 2 (old_space, age 2)
+      cell 1 (old_space, age 2)
+    A full collection, without cell 2: 48 bytes copied, 1 promoted, 1 undone
+      24 bytes reclaimed, 24 moved
+      old_space_full: 3 words needed, 2 free
+      cell 4 (old_space, age 2)
+      cell 3 (survivor_space, age 2)
       cell 1 (old_space, age 2)
 
     """
