@@ -13,7 +13,7 @@ import ./promotion { Promotion }
 import ./report {
   fate_of, fates, has_counts_of, is_failure_of, is_last_failure, is_last_undone, is_report_of,
 }
-import ./space { Space }
+import ./space { Space, fields_leave_no_gaps }
 import ./stats { FailedPromotion, Reason, Stats }
 import ./word { Address, AgeLimit, Header }
 
@@ -44,6 +44,7 @@ pub fn Collection.run(edit self, edit words: [u64], edit cards: CardTable) {
   claim @image(words, @survivors).is_collection_of((old self).image(old words, @from))
   claim @image(words, @survivors).has_copied_just_the_live((old self).image(old words, @from))
   claim is_report_of(@stats, (old self).image(old words, @from), @image(words, @survivors))
+  claim @stats.are_consistent()
   claim @stats.bytes_promoted == (@old_space.used() - old @old_space.used()) * 8
   claim @stats.bytes_copied == @survivors.used() * 8 + @stats.bytes_promoted
   claim terminates
@@ -56,6 +57,7 @@ pub fn Collection.run(edit self, edit words: [u64], edit cards: CardTable) {
   proof whole_objects_fit(@from, words, @age_limit, @from.start)
   spec before = @image(words, @from)
   proof starting_is_live(self, words)
+  prove @image(words, @survivors).has_only_copies(before)
   proof starting_is_counted(before, @image(words, @survivors))
 
   first_promoted = @old_space.top

@@ -24,11 +24,12 @@ pub spec fn Image.is_object(self, address: Int) -> Bool {
 }
 
 // Each object is whole and within the age limit, each pointer leads straight to an object, and old
-// space has no trace of a promotion that was undone.
+// space has no gap, nor any trace of a promotion that was undone.
 pub spec fn Image.is_sound(self) -> Bool {
   @young.has_whole_objects(@words, @age_limit)
     and @old_space.has_whole_objects(@words, @age_limit)
     and @old_space.is_clean(@words)
+    and @old_space.has_no_gaps(@words)
     and every address, value in @words {
       if @is_in_use(address) {
         not word.is_forwarding(value) and if word.is_pointer(value) { @is_object(Int(value)) }
@@ -55,7 +56,7 @@ pub spec fn words_waiting(words: [u64], start: Int, end: Int) -> Int {
 
 // This is what a collection makes of the heap `before`.
 pub spec fn Image.is_collection_of(self, before: Image) -> Bool {
-  @is_copy_of(before, false) and @has_one_copy_of_each(before)
+  @is_copy_of(before, false) and @has_one_copy_of_each(before) and @has_only_copies(before)
 }
 
 // The roots, the old objects and each copy hold what they did, but that a pointer to a young object
@@ -127,6 +128,22 @@ pub spec fn Image.has_one_copy_of_each(self, before: Image) -> Bool {
     })
     and @young.used() + @old_space.top - before.old_space.top
       == words_waiting(before.words, start, top) - words_waiting(@words, start, top)
+}
+
+// Each survivor, and each object that has been added to old space, is the copy of a young object.
+pub spec fn Image.has_only_copies(self, before: Image) -> Bool {
+  opaque
+
+  every target in 0..@words.size {
+    if @is_object(target) and not before.old_space.has(target) { @is_copy(before, target) }
+  }
+}
+
+pub spec fn Image.is_copy(self, before: Image, target: Int) -> Bool {
+  any object in before.young.start..before.young.top {
+    first = @words.get(object) else word.nil
+    word.is_forwarding(first) and word.target_of(first) == target
+  }
 }
 
 // A path is a list of slots. It starts in a root or in old space, and goes on each time to a field

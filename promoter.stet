@@ -279,6 +279,7 @@ pub fn Heap.collect(edit self) -> Stats {
 
   // The statistics say what it did.
   claim is_report_of(result, (old self).image(), @image())
+  claim result.collections == 1 and result.are_minor() and result.are_consistent()
   claim result.bytes_promoted == (@old_space.used() - old @old_space.used()) * 8
   claim result.bytes_copied == @young.used() * 8 + result.bytes_promoted
   claim @totals.is_sum_of(old @totals, result)

@@ -59,6 +59,31 @@ pub spec fn Space.has_whole_objects(self, words: [u64], age_limit: AgeLimit) -> 
   }
 }
 
+// The objects lie end to end from the start, so each one's size leads to the next.
+pub spec fn Space.has_no_gaps(self, words: [u64]) -> Bool {
+  opaque
+
+  @end <= words.size and @is_boundary(words, @start) and every object in @start..@top {
+    if word.is_header(words[object]) { @is_boundary(words, object + word.words_of(words[object])) }
+  }
+}
+
+// An object starts at this address, or the last one ends there.
+pub spec fn Space.is_boundary(self, words: [u64], address: Int) -> Bool {
+  address == @top or (@has(address) and word.is_header(words.get(address) else word.nil))
+}
+
+// Only the headers say where the objects are.
+pub proof fn fields_leave_no_gaps(space: Space, before: [u64], after: [u64]) {
+  require space.has_no_gaps(before) and after.size == before.size and space.end <= after.size
+  require every address in space.start..space.top {
+    after[address] == before[address]
+      or not (word.is_header(before[address]) or word.is_header(after[address]))
+  }
+
+  claim space.has_no_gaps(after)
+}
+
 // The free words are all nil.
 pub spec fn Space.is_clean(self, words: [u64]) -> Bool {
   @end <= words.size and every address in @top..@end { words[address] == word.nil }

@@ -78,9 +78,20 @@ internal spec fn Stats.is_sum_of(self, earlier: Stats, later: Stats) -> Bool {
     and @bytes_moved == earlier.bytes_moved + later.bytes_moved
 }
 
-// No count is negative, and each promotion, whether or not it's undone, ends in a copy.
+// Nothing was reclaimed or moved, and no collection was full.
+internal spec fn Stats.are_minor(self) -> Bool {
+  @full_collections == 0
+    and @objects_reclaimed == 0
+    and @bytes_reclaimed == 0
+    and @objects_moved == 0
+    and @bytes_moved == 0
+}
+
+// In a minor collection, no count is negative, and each promotion, whether or not it's undone, ends
+// in a copy.
 internal spec fn Stats.are_consistent(self) -> Bool {
-  @objects_promoted >= 0
+  @are_minor()
+    and @objects_promoted >= 0
     and @undone_old_space_full >= 0
     and @undone_larger_than_old_space >= 0
     and @objects_promoted + @undone_old_space_full + @undone_larger_than_old_space

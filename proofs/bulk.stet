@@ -125,12 +125,14 @@ proof fn free_words_dont_matter(collection: Collection, before: [u64], after: [u
   require agree_outside(before, after, collection.survivors.top, collection.survivors.end)
   claim collection.has_advanced(after, collection, before)
 
+  fields_leave_no_gaps(collection.old_space, before, after)
   one_stops_waiting(before, after, collection.from.start, collection.from.top, -1)
   prove every first: Image {
     if collection.is_faithful(before, first) { collection.is_faithful(after, first) }
   } by {
     later = collection.image(after, collection.survivors)
     prove later.has_one_copy_of_each(first)
+    only_copies_are_added(first, collection.image(before, collection.survivors), later, -1)
     prove collection.only_follows_live(after, first)
     other_words_arent_counted(
       collection.stats,

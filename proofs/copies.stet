@@ -13,6 +13,7 @@ spec fn Collection.is_faithful(self, words: [u64], first: Image) -> Bool {
     and @old_space.has_grown_from(first.old_space)
     and now.is_copy_of(first, true)
     and now.has_one_copy_of_each(first)
+    and now.has_only_copies(first)
     and is_report_of(@stats, first, now)
     and @only_follows_live(words, first)
 }
@@ -27,6 +28,25 @@ spec fn Collection.stays_faithful(
   every first: Image {
     if earlier.is_faithful(earlier_words, first) { @is_faithful(words, first) }
   }
+}
+
+// No forwarding pointer has changed, and any new object is the copy of the one at `object`.
+proof fn only_copies_are_added(first: Image, earlier: Image, later: Image, object: Int) {
+  require earlier.has_only_copies(first)
+  require first.young.top <= later.words.size == earlier.words.size
+  require every other in first.young.start..first.young.top {
+    if word.is_forwarding(earlier.words[other]) { later.words[other] == earlier.words[other] }
+  }
+
+  require every target in 0..later.words.size {
+    if later.is_object(target) and not earlier.is_object(target) {
+      first.young.has(object)
+        and word.is_forwarding(later.words[object])
+        and word.target_of(later.words[object]) == target
+    }
+  }
+
+  claim later.has_only_copies(first)
 }
 
 proof fn moving_is_faithful(before: State, after: State, object: Int, target: Int, first: Image) {
@@ -55,6 +75,7 @@ proof fn moving_is_faithful(before: State, after: State, object: Int, target: In
   }
 
   prove later.is_copy_of(first, true)
+  only_copies_are_added(first, earlier, later, object)
   moving_is_live(before, after, object, target, first)
   moving_is_counted(before, after, object, target, first)
 }
@@ -87,6 +108,7 @@ proof fn pointing_is_faithful(
   }
 
   prove later.is_copy_of(first, true)
+  only_copies_are_added(first, earlier, later, -1)
   other_words_arent_counted(collection.stats, first, earlier, later)
   prove collection.only_follows_live(words.with_item_at(slot, target), first)
 }

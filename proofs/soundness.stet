@@ -47,6 +47,7 @@ spec fn Collection.is_sound(self, words: [u64]) -> Bool {
     and @survivors.has_whole_objects(words, @age_limit)
     and @old_space.has_whole_objects(words, @age_limit)
     and @old_space.is_clean(words)
+    and @old_space.has_no_gaps(words)
     and @has_sound_pointers(words)
     and @has_room(words)
 }
@@ -182,6 +183,7 @@ proof fn moving_is_sound(before: State, after: State, object: Int, target: Int) 
   prove collection.from.has_whole_objects(words, collection.age_limit)
   prove collection.survivors.has_whole_objects(words, collection.age_limit)
   prove collection.old_space.has_whole_objects(words, collection.age_limit)
+  prove collection.old_space.has_no_gaps(words)
   prove collection.has_sound_pointers(words)
 }
 
@@ -192,6 +194,8 @@ proof fn pointing_is_sound(collection: Collection, words: [u64], slot: Int, targ
     and collection.from.holds(words[slot])
   require word.is_forwarding(words[words[slot]]) and target == word.target_of(words[words[slot]])
   claim collection.is_sound(words.with_item_at(slot, target))
+
+  fields_leave_no_gaps(collection.old_space, words, words.with_item_at(slot, target))
 }
 
 // The young object's copy is at `target`, and was either just made or there already.
