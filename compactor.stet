@@ -4,10 +4,11 @@
 // at those addresses, and then slides the objects down. Sliding overwrites the places that they
 // leave, so the new addresses are kept in the table that held the marks, and not in the heap.
 
+import ./image { Image }
 import ./marker { unmarked }
 import ./space { Space }
 import ./stats { Stats }
-import ./word { Address, Header }
+import ./word { Address, AgeLimit, Header }
 
 // Where things are when a compaction begins.
 pub data Compaction {
@@ -15,6 +16,17 @@ pub data Compaction {
   roots_end: Address,
   young: Space,
   old_space: Space,
+  age_limit: ProofOnly<AgeLimit>,
+}
+
+pub spec fn Compaction.image(self, words: [u64]) -> Image {
+  Image {
+    words,
+    roots_end: @roots_end,
+    young: @young,
+    old_space: @old_space,
+    age_limit: @age_limit,
+  }
 }
 
 // Drops the old objects that no root leads to, and packs the rest. Afterward, the table's entry for
@@ -22,7 +34,7 @@ pub data Compaction {
 pub fn Compaction.run(self, edit words: [u64], edit table: [Address]) -> Stats {
   table[@young.start..@young.top].fill(unmarked)
   table[@old_space.start..@old_space.top].fill(unmarked)
-  marker.mark(words, edit table, @roots_end)
+  marker.mark(words, edit table, @roots_end, proof_only(@image(words)))
 
   stats = @plan(words, edit table)
   @relocate(edit words, table, word.first_address, @roots_end)

@@ -7,7 +7,8 @@ fn compacted(root: u64, young_words: [u64], old_words: [u64]) -> (List<u64>, Sta
   // The table still has what an earlier compaction left in it.
   var words = [word.nil, root] + young_words + old_words
   var table = List<Address>.filled(words.size, 1)
-  stats = Compaction { roots_end: 2, young, old_space }.run(edit words, edit table)
+  compaction = Compaction { roots_end: 2, young, old_space, age_limit: proof_only(1) }
+  stats = compaction.run(edit words, edit table)
   (words, stats)
 }
 

@@ -1,8 +1,10 @@
 // What a heap's words look like between collections. It's all for claims, and is never built.
 
+part packing
+
 import ./cards { CardTable }
 import ./space { Space }
-import ./word { AgeLimit }
+import ./word { Address, AgeLimit }
 
 // The roots are the words before `roots_end`, apart from nil's.
 pub spec data Image {

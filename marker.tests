@@ -1,8 +1,14 @@
+import ./space { Space }
+
 // The addresses that get a mark. The first two words after nil's are the roots.
 fn marked(roots: [u64; 2], objects: [u64]) -> List<Int> {
   words = [word.nil, roots[0], roots[1]] + objects
   var table = List<Address>.filled(words.size, unmarked)
-  mark(words, edit table, 3)
+  var young = Space.new(3, objects.size)
+  _ = young.reserve(objects.size)
+  old_space = Space.new(young.end, 0)
+  spec image = Image { words, roots_end: 3, young, old_space, age_limit: 1 }
+  mark(words, edit table, 3, proof_only(image))
   List.filled_by(words.size, address => address).filter(address => table[address] != unmarked)
 }
 

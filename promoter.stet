@@ -331,6 +331,7 @@ fn Heap.compact(edit self) -> Stats {
     roots_end: first_root + @config.roots,
     young: @young,
     old_space: @old_space,
+    age_limit: proof_only(@config.age_limit),
   }
 
   stats = compaction.run(edit @words, edit @table)
