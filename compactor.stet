@@ -4,6 +4,8 @@
 // at those addresses, and then slides the objects down. Sliding overwrites the places that they
 // leave, so the new addresses are kept in the table that held the marks, and not in the heap.
 
+part proofs/sliding
+
 import ./image { Image }
 import ./marker { unmarked }
 import ./space { Space }
@@ -32,6 +34,14 @@ pub spec fn Compaction.image(self, words: [u64]) -> Image {
 // Drops the old objects that no root leads to, and packs the rest. Afterward, the table's entry for
 // the address that an old object had is its new one, or nil if it was dropped.
 pub fn Compaction.run(self, edit words: [u64], edit table: [Address]) -> Stats {
+  spec before = @image(old words)
+  proved require @image(words).is_ready() and table.size == words.size
+  claim before.tally(@old_space.top).is_reported_in(result) and is_only_packing(result)
+  claim before.packed_address(@old_space.top) == @old_space.top - result.bytes_reclaimed / 8
+  claim before.is_planned_in(table) and has_packed(before, words, table)
+  claim terminates
+  claim never panics
+
   table[@young.start..@young.top].fill(unmarked)
   table[@old_space.start..@old_space.top].fill(unmarked)
   marker.mark(words, edit table, @roots_end, proof_only(@image(words)))
@@ -40,14 +50,39 @@ pub fn Compaction.run(self, edit words: [u64], edit table: [Address]) -> Stats {
   @relocate(edit words, table, word.first_address, @roots_end)
   @relocate(edit words, table, @young.start, @young.top)
   @relocate(edit words, table, @old_space.start, @old_space.top)
-  @slide(edit words, table)
+  @slide(edit words, table, proof_only(before))
   stats
 }
 
 // Replaces each old object's mark with its new address, and counts what will die or move.
 fn Compaction.plan(self, words: [u64], edit table: [Address]) -> Stats {
+  spec before = @image(words)
+  proved require @image(words).is_ready() and @image(words).is_marked_in(table)
+  claim before.is_planned_in(table)
+  claim before.tally(@old_space.top).is_reported_in(result) and is_only_packing(result)
+  claim before.packed_address(@old_space.top) == @old_space.top - result.bytes_reclaimed / 8
+  claim every object, target in table {
+    if @old_space.has(object) { target <= object }
+  }
+
+  claim terminates
+  claim never panics
+
   var stats = Stats { full_collections: 1 }, object = @old_space.start, target = @old_space.start
   while object < @old_space.top {
+    invariant @old_space.is_boundary(words, object) and @old_space.start <= target <= object
+    invariant target == before.packed_address(object) and before.is_marked_in(table)
+    invariant every earlier in @old_space.start..object {
+      table[earlier] == unmarked or table[earlier] == before.packed_address(earlier) <= earlier
+    }
+
+    invariant before.tally(object).is_reported_in(stats) and is_only_packing(stats)
+    invariant stats.bytes_reclaimed == (object - target) * 8
+    invariant 0 <= stats.objects_reclaimed <= object and 0 <= stats.objects_moved <= object
+    invariant 0 <= stats.bytes_moved <= object * 8
+    decreases @old_space.top - object
+
+    proof step_over(before, object)
     size = Header.unpack(words[object]).words()
     if table[object] == unmarked {
       stats.objects_reclaimed += 1
@@ -71,23 +106,54 @@ fn Compaction.plan(self, words: [u64], edit table: [Address]) -> Stats {
 // Points each slot in a range at its old object's new address. An unmarked entry reads as nil, so a
 // dead object's pointer to a dropped one doesn't dangle.
 fn Compaction.relocate(self, edit words: [u64], table: [Address], start: Address, end: Address) {
+  proved require start <= end <= words.size and @old_space.top <= table.size
+  claim words.size == old words.size and every slot, value in words {
+    was = (old words)[slot]
+    value == if start <= slot < end { @image(old words).relocated(table, was) } else { Int(was) }
+  }
+
+  claim terminates
+  claim never panics
+
   for slot in start..end {
     if @old_space.holds(words[slot]) { words[slot] = u64(table[words[slot]]) }
   }
 }
 
 // Moves each old object to its new address, and wipes the words that this frees.
-fn Compaction.slide(self, edit words: [u64], table: [Address]) {
+fn Compaction.slide(self, edit words: [u64], table: [Address], before: ProofOnly<Image>) {
+  proved require before == @image(before.words)
+    and before.is_ready()
+    and before.is_planned_in(table)
+  proved require before.is_relocated_in(words, table, @old_space.top) and @old_space.is_clean(words)
+  claim has_packed(before, words, table)
+  claim terminates
+  claim never panics
+
   var object = @old_space.start, target = @old_space.start
   while object < @old_space.top {
+    invariant @old_space.is_boundary(before.words, object) and @old_space.start <= target <= object
+    invariant target == before.packed_address(object) and words.size == old words.size
+    invariant every address, value in words {
+      @old_space.start <= address < object or value == (old words)[address]
+    }
+
+    invariant before.has_slid_in(words, table, object, target)
+    decreases @old_space.top - object
+
+    proof step_over(before, object)
+    spec (earlier_words, earlier_target) = (words, target)
     size = Header.unpack(words[object]).words()
     if table[object] != unmarked {
       words.copy_items(object, target, size)
       target += size
     }
 
+    proof sliding_goes_on(before, table, earlier_words, words, object, earlier_target)
     object += size
   }
 
+  spec slid = words
   words[target..@old_space.top].fill(word.nil)
+  proof later_words_dont_matter(before, table, slid, words, object, target)
 }

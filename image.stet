@@ -4,6 +4,7 @@ part packing
 
 import ./cards { CardTable }
 import ./space { Space }
+import ./stats { Stats }
 import ./word { Address, AgeLimit }
 
 // The roots are the words before `roots_end`, apart from nil's.
