@@ -31,6 +31,9 @@ pub fn CardTable.mark(edit self, slot: Address) {
 
 // Marks every card that has a word before the address `top`.
 pub fn CardTable.mark_all(edit self, top: Address) {
+  proved require @can_take(@start, top)
+  claim @is_like(old self) and every slot in @start..top { @is_marked(slot) }
+
   @marks[..(top - @start).ceil_div(card_words)].fill(marked)
 }
 

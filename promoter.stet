@@ -9,7 +9,7 @@ pub module
 
 import ./cards { CardTable }
 import ./collector { Collection }
-import ./compactor { Compaction }
+import ./compactor { Compaction, is_only_packing, packing_is_sound }
 import ./image { Image }
 import ./report { is_report_of }
 import ./space { Space }
@@ -102,8 +102,8 @@ pub type Heap {
   // it was before the last one, `unpacked`, it has each object's new address, or nil if it died.
   table: List<Address>,
   unpacked: Space,
-  // How many collections came before the last full one.
-  last_full: Int? = none,
+  // How many collections there had been when the last full one ended.
+  last_full: Int = 0,
 }
   // The spaces have the sizes that were asked for, and are laid out as at the top of this file.
   claim @young.capacity() == @config.young_words and @idle.capacity() == @config.young_words
@@ -114,12 +114,13 @@ pub type Heap {
   // Every object is whole, and every pointer leads to one.
   claim @image().is_sound() and @image().is_covered_by(@cards)
   claim @forwards_to_objects()
+  claim @table.size == @words.size and @unpacked.end == @words.size and @relocates_to_objects()
   claim every slot, value in @words {
     if first_root <= slot < first_root + @config.roots { word.is_value(value) }
   }
   // Old space holds just what the totals say it should, and only a collection changes them.
   claim @totals.bytes_promoted - @totals.bytes_reclaimed == @old_space.used() * 8
-  claim @totals.collections >= 0
+  claim 0 <= @last_full <= @totals.collections and @totals.full_collections >= 0
   claim every pub method except [collect, collect_full, allocate_collecting] {
     @totals == old @totals
   }
@@ -149,6 +150,15 @@ spec fn Heap.forwards_to_objects(self) -> Bool {
   every address, value in @words {
     if @idle.has(address) and word.is_forwarding(value) {
       @image().is_object(word.target_of(value))
+    }
+  }
+}
+
+// So does each new address that the last full collection left.
+spec fn Heap.relocates_to_objects(self) -> Bool {
+  every address, target in @table {
+    if @unpacked.has(address) and target != 0 {
+      @old_space.has(target) and @image().is_object(target)
     }
   }
 }
@@ -323,10 +333,18 @@ pub fn Heap.collect_full(edit self) -> Stats {
   // Once old space has no dead object, a minor collection keeps only what a root leads to.
   var stats = @compact()
   stats.add(@collect())
+  @last_full = @totals.collections
   stats
 }
 
 fn Heap.compact(edit self) -> Stats {
+  spec before = (old self).image()
+  claim @image().is_packing_of(before, @table) and @unpacked == old @old_space
+  claim before.tally(before.old_space.top).is_reported_in(result) and is_only_packing(result)
+  claim @totals.is_sum_of(old @totals, result) and @config == old @config
+  claim terminates
+  claim never panics except [Stats.add]
+
   compaction = Compaction {
     roots_end: first_root + @config.roots,
     young: @young,
@@ -336,7 +354,6 @@ fn Heap.compact(edit self) -> Stats {
 
   stats = compaction.run(edit @words, edit @table)
   @unpacked = @old_space
-  @last_full = @totals.collections
   @old_space.release(stats.bytes_reclaimed / word.bytes_per_word)
   @totals.add(stats)
 
@@ -345,6 +362,11 @@ fn Heap.compact(edit self) -> Stats {
 
   // Slots have moved to other cards. The minor collection cleans those that needn't stay marked.
   @cards.mark_all(@old_space.top)
+  proof packing_is_sound(before, @image(), @table)
+  prove every object in @unpacked.start..@unpacked.top {
+    @table[object] == 0 or before.has_moved_in(@words, @table, object, @old_space.top)
+  }
+
   stats
 }
 
@@ -473,7 +495,7 @@ fn Heap.epoch(self, is_old: Bool) -> Int {
 // Whether it was the last collection that made the Object stale.
 fn Heap.has_just_gone_stale(self, object: Object) -> Bool {
   object.epoch == @epoch(object.is_old) - 1
-    and (not object.is_old or @last_full == @totals.collections - 1)
+    and (not object.is_old or @last_full == @totals.collections)
 }
 
 // Every Object that a caller passes is checked here, so that only a pointer to a header is stored.
