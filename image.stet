@@ -1,6 +1,6 @@
 // What a heap's words look like between collections. It's all for claims, and is never built.
 
-part packing
+part full, packing, proofs/full
 
 import ./cards { CardTable }
 import ./space { Space }

@@ -1,4 +1,4 @@
-// What a full collection makes of a heap's words. It's all for claims, and is never built.
+// What packing old space makes of a heap's words. It's all for claims, and is never built.
 
 part of image
 

@@ -10,7 +10,7 @@ pub module
 import ./cards { CardTable }
 import ./collector { Collection }
 import ./compactor { Compaction, is_only_packing, packing_is_sound }
-import ./image { Image }
+import ./image { Image, Stages, stages_make_a_full_collection }
 import ./report { is_report_of }
 import ./space { Space }
 import ./stats
@@ -327,13 +327,40 @@ pub fn Heap.collect(edit self) -> Stats {
 // Runs a full collection, and returns what it did. It keeps just the objects that a root leads to,
 // packs the old ones, and then treats the young ones as `collect` does. Every Object goes stale.
 pub fn Heap.collect_full(edit self) -> Stats {
+  spec before = (old self).image()
+
+  // Each object that a root led to is there once, as it was, and there's no other.
+  claim @image().is_full_collection_of(before, @table)
+
+  // Once old space is packed, the rest is a minor collection, and is reported as one would be.
+  claim any packed: Image {
+    packed.is_packing_of(before, @table)
+      and @image().is_collection_of(packed)
+      and is_report_of(result, packed, @image())
+  }
+
+  // The statistics say what it did.
+  claim before.tally(before.old_space.top).is_reported_in(result) and result.collections == 1
+  claim result.bytes_promoted - result.bytes_reclaimed
+    == (@old_space.used() - old @old_space.used()) * 8
+  claim result.bytes_copied == @young.used() * 8 + result.bytes_promoted
+  claim @totals.is_sum_of(old @totals, result)
+
+  // It always finishes, unless a total has outgrown 64 bits.
+  claim terminates
+  claim never panics except [Stats.add]
+
   claim never allocates
   claim never frees
 
   // Once old space has no dead object, a minor collection keeps only what a root leads to.
   var stats = @compact()
-  stats.add(@collect())
+  spec packed = @image()
+  minor = @collect()
+  stats.add(minor)
   @last_full = @totals.collections
+  proof stages_make_a_full_collection(Stages { before, packed, after: @image(), table: @table })
+  prove is_report_of(stats, packed, @image())
   stats
 }
 
