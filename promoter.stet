@@ -114,7 +114,8 @@ pub type Heap {
   // Every object is whole, and every pointer leads to one.
   claim @image().is_sound() and @image().is_covered_by(@cards)
   claim @forwards_to_objects()
-  claim @table.size == @words.size and @unpacked.end == @words.size and @relocates_to_objects()
+  claim @unpacked.start == @old_space.start and @unpacked.end == @old_space.end
+  claim @table.size == @words.size and @relocates_to_objects()
   claim every slot, value in @words {
     if first_root <= slot < first_root + @config.roots { word.is_value(value) }
   }
@@ -128,7 +129,14 @@ pub type Heap {
   claim every pub method { @config == old @config }
   claim every pub method except [collect, collect_full, allocate_collecting] {
     @idle == old @idle
+      and (@table, @unpacked, @last_full) == old (@table, @unpacked, @last_full)
       and every address in @idle.start..@idle.top { @words[address] == (old @words)[address] }
+  }
+  // An Object that's stale stays so, even if its address is used again.
+  claim every pub method {
+    every object: Object {
+      if (old self).is_stale(object) { @is_stale(object) and not @has(object) }
+    }
   }
   // A call that's refused changes nothing. `allocate_collecting` has its own claim about that.
   claim every pub method except [allocate_collecting] {
@@ -167,6 +175,30 @@ spec fn Heap.relocates_to_objects(self) -> Bool {
 spec fn Heap.has(self, object: Object) -> Bool {
   object.epoch == (if object.is_old { @totals.full_collections } else { @totals.collections })
     and @image().is_object(object.address)
+}
+
+// Whether there has since been a collection that could move the object.
+spec fn Heap.is_stale(self, object: Object) -> Bool {
+  object.epoch < if object.is_old { @totals.full_collections } else { @totals.collections }
+}
+
+// Whether the Object was good just before the last collection, which made it stale.
+spec fn Heap.can_follow(self, object: Object) -> Bool {
+  @has_just_gone_stale(object)
+    and if object.is_old {
+      @unpacked.has(object.address)
+    } else {
+      @idle.has(object.address) and not word.is_value(@words.get(object.address) else word.nil)
+    }
+}
+
+// The Objects that the last collection made stale can be followed, and no earlier ones can.
+spec fn Heap.follows_only_from(self, before: Heap) -> Bool {
+  every object: Object {
+    (if before.has_issued(object) and not @has(object) {
+      @is_stale(object) and @can_follow(object)
+    }) and if before.is_stale(object) { not @has_just_gone_stale(object) }
+  }
 }
 
 // Whether this is the one Object that the heap gives out for an object.
@@ -257,12 +289,36 @@ pub fn Heap.allocate(edit self, tag: u8, size: u32) -> Object fails Problem {
 // Makes an object as `allocate` does, but collects first if it must, so any Object from before the
 // call may go stale. If it's refused as :nursery_full, its collections stand.
 pub fn Heap.allocate_collecting(edit self, tag: u8, size: u32) -> Object fails Problem {
-  claim if not old @young.free() <= size < @config.young_words {
-    @totals == old @totals and if fails { identical(self, old self) }
+  claim terminates
+  claim never panics except [Stats.add]
+  claim if succeeds {
+    @has_issued(result)
+      and Header.unpack(@words[result.address]) == Header { tag, size, age: 0 }
+      and every field in result.address + 1..result.address + 1 + size { @words[field] == word.nil }
+  }
+
+  // It only collects if the object doesn't fit, but could.
+  claim if size >= @config.young_words { fails :object_too_large and identical(self, old self) }
+  claim if size < old @young.free() { succeeds and @totals == old @totals }
+
+  // It only gives up after its last round.
+  claim any rounds in 0..=@config.age_limit { @totals.has_run_rounds(old @totals, rounds) }
+  claim if fails and size < @config.young_words {
+    fails :nursery_full
+      and size >= @young.free()
+      and @totals.has_run_rounds(old @totals, @config.age_limit)
   }
 
   // Survivors take up the nursery's room until they're promoted, so one round may not be enough.
-  for _ in 0..@config.age_limit {
+  for round in 0..@config.age_limit {
+    invariant @config == old @config
+    invariant @totals.has_run_rounds(old @totals, round)
+    invariant if round == 0 {
+      identical(self, old self)
+    } else {
+      old @young.free() <= size < @config.young_words
+    }
+
     if size < @young.free() or size >= @young.capacity() { break }
     if @collect().promotions_undone() > 0 { _ = @collect_full() }
   }
@@ -282,6 +338,8 @@ pub fn Heap.collect(edit self) -> Stats {
   claim every object: Object {
     if (old self).has_issued(object) { @has(object) == (old @old_space).has(object.address) }
   }
+
+  claim @follows_only_from(old self)
 
   // It always finishes, unless a total has outgrown 64 bits.
   claim terminates
@@ -332,6 +390,13 @@ pub fn Heap.collect_full(edit self) -> Stats {
   // Each object that a root led to is there once, as it was, and there's no other.
   claim @image().is_full_collection_of(before, @table)
 
+  // Every Object that the caller has kept goes stale.
+  claim every object: Object {
+    if (old self).has(object) { @is_stale(object) and not @has(object) }
+  }
+
+  claim @follows_only_from(old self)
+
   // Once old space is packed, the rest is a minor collection, and is reported as one would be.
   claim any packed: Image {
     packed.is_packing_of(before, @table)
@@ -368,6 +433,10 @@ fn Heap.compact(edit self) -> Stats {
   spec before = (old self).image()
   claim @image().is_packing_of(before, @table) and @unpacked == old @old_space
   claim before.tally(before.old_space.top).is_reported_in(result) and is_only_packing(result)
+  claim every address in @young.start..@young.top {
+    if word.is_header(before.words[address]) { @words[address] == before.words[address] }
+  }
+
   claim @totals.is_sum_of(old @totals, result) and @config == old @config
   claim terminates
   claim never panics except [Stats.add]
@@ -407,6 +476,12 @@ pub fn Heap.follow(self, object: Object) -> Object? fails Problem {
 
   claim if succeeds and result is some(found) { @has_issued(found) }
   claim if not @has_just_gone_stale(object) { succeeds == @has(object) }
+  claim if @is_stale(object) and not @has_just_gone_stale(object) { fails :stale_object }
+  claim if @can_follow(object) {
+    address = @image().new_address(@table, object.address)
+    succeeds and if result is some(moved) { moved.address == address } else { address == 0 }
+  }
+
   claim if @has_just_gone_stale(object) and not object.is_old {
     first = @words.get(object.address) else word.nil
     if not @idle.has(object.address) or word.is_value(first) {

@@ -78,6 +78,12 @@ internal spec fn Stats.is_sum_of(self, earlier: Stats, later: Stats) -> Bool {
     and @bytes_moved == earlier.bytes_moved + later.bytes_moved
 }
 
+// There have been this many more minor collections, and at most as many full ones.
+internal spec fn Stats.has_run_rounds(self, earlier: Stats, rounds: Int) -> Bool {
+  full = @full_collections - earlier.full_collections
+  0 <= full <= rounds and @collections - earlier.collections == rounds + full
+}
+
 // Nothing was reclaimed or moved, and no collection was full.
 internal spec fn Stats.are_minor(self) -> Bool {
   @full_collections == 0
