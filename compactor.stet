@@ -18,17 +18,8 @@ pub data Compaction {
   roots_end: Address,
   young: Space,
   old_space: Space,
+  // The proofs need this to say that the heap is sound.
   age_limit: ProofOnly<AgeLimit>,
-}
-
-pub spec fn Compaction.image(self, words: [u64]) -> Image {
-  Image {
-    words,
-    roots_end: @roots_end,
-    young: @young,
-    old_space: @old_space,
-    age_limit: @age_limit,
-  }
 }
 
 // Drops the old objects that no root leads to, and packs the rest. Afterward, the table's entry for
@@ -156,4 +147,35 @@ fn Compaction.slide(self, edit words: [u64], table: [Address], before: ProofOnly
   spec slid = words
   words[target..@old_space.top].fill(word.nil)
   proof later_words_dont_matter(before, table, slid, words, object, target)
+}
+
+pub spec fn Compaction.image(self, words: [u64]) -> Image {
+  Image {
+    words,
+    roots_end: @roots_end,
+    young: @young,
+    old_space: @old_space,
+    age_limit: @age_limit,
+  }
+}
+
+// The words are those of the packed heap, though old space's top hasn't yet come down.
+pub spec fn has_packed(before: Image, words: [u64], table: [Address]) -> Bool {
+  (space, top) = (before.old_space, before.packed_address(before.old_space.top))
+  space.start <= top <= space.top
+    and space.end <= words.size
+    and (every address in top..space.end { words[address] == word.nil })
+    and before.is_relocated_in(words, table, space.start)
+    and before.has_slid_in(words, table, space.top, top)
+}
+
+// The statistics say nothing of young objects, and don't yet count the collection.
+pub spec fn is_only_packing(stats: Stats) -> Bool {
+  stats == Stats {
+    full_collections: 1,
+    objects_reclaimed: stats.objects_reclaimed,
+    bytes_reclaimed: stats.bytes_reclaimed,
+    objects_moved: stats.objects_moved,
+    bytes_moved: stats.bytes_moved,
+  }
 }

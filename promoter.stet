@@ -415,6 +415,7 @@ pub fn Heap.collect_full(edit self) -> Stats {
   claim terminates
   claim never panics except [Stats.add]
 
+  // A collection never touches the real heap.
   claim never allocates
   claim never frees
 
@@ -429,6 +430,8 @@ pub fn Heap.collect_full(edit self) -> Stats {
   stats
 }
 
+// Drops the old objects that no root leads to, and packs the rest. This leaves a heap that a minor
+// collection can run on.
 fn Heap.compact(edit self) -> Stats {
   spec before = (old self).image()
   claim @image().is_packing_of(before, @table) and @unpacked == old @old_space

@@ -2,27 +2,6 @@
 
 part of compactor
 
-// The statistics say nothing of young objects, and don't yet count the collection.
-pub spec fn is_only_packing(stats: Stats) -> Bool {
-  stats == Stats {
-    full_collections: 1,
-    objects_reclaimed: stats.objects_reclaimed,
-    bytes_reclaimed: stats.bytes_reclaimed,
-    objects_moved: stats.objects_moved,
-    bytes_moved: stats.bytes_moved,
-  }
-}
-
-// The words are those of the packed heap, though old space's top hasn't yet come down.
-pub spec fn has_packed(before: Image, words: [u64], table: [Address]) -> Bool {
-  (space, top) = (before.old_space, before.packed_address(before.old_space.top))
-  space.start <= top <= space.top
-    and space.end <= words.size
-    and (every address in top..space.end { words[address] == word.nil })
-    and before.is_relocated_in(words, table, space.start)
-    and before.has_slid_in(words, table, space.top, top)
-}
-
 proof fn fields_arent_tallied(image: Image, object: Int, end: Int) {
   require image.old_space.start <= object < end <= image.words.size
   require every field in object + 1..end { word.is_value(image.words[field]) }
@@ -118,9 +97,7 @@ pub proof fn packing_is_sound(before: Image, after: Image, table: [Address]) {
 
   prove after.young.has_whole_objects(after.words, after.age_limit)
   prove space.has_whole_objects(after.words, after.age_limit)
-  prove space.is_boundary(after.words, space.start) by {
-    place_is_boundary(before, after, table, space.start)
-  }
+  prove space.is_boundary(after.words, space.start) by { start_is_boundary(before, after, table) }
 
   prove space.has_no_gaps(after.words)
 }
@@ -157,10 +134,11 @@ proof fn relocating_is_sound(before: Image, after: Image, table: [Address], slot
   }
 }
 
-// A word that isn't a value can't be inside an object, so a new place starts where the last ended.
-proof fn place_is_boundary(before: Image, after: Image, table: [Address], address: Int) {
+// The object that fills old space's first word can only start there.
+proof fn start_is_boundary(before: Image, after: Image, table: [Address]) {
   require before.is_ready() and after.is_packing_of(before, table)
-  require address == after.old_space.start
+
+  spec address = after.old_space.start
   claim after.old_space.is_boundary(after.words, address)
 
   if address < after.old_space.top {
