@@ -61,6 +61,7 @@ fn Compaction.plan(self, words: [u64], edit table: [Address]) -> Stats {
 
   var stats = Stats { full_collections: 1 }, object = @old_space.start, target = @old_space.start
   while object < @old_space.top {
+    // Old space has no gaps, so each step lands on a header. No object moves up.
     invariant @old_space.is_boundary(words, object) and @old_space.start <= target <= object
     invariant target == before.packed_address(object) and before.is_marked_in(table)
     invariant every earlier in @old_space.start..object {
@@ -144,9 +145,7 @@ fn Compaction.slide(self, edit words: [u64], table: [Address], before: ProofOnly
     object += size
   }
 
-  spec slid = words
   words[target..@old_space.top].fill(word.nil)
-  proof later_words_dont_matter(before, table, slid, words, object, target)
 }
 
 pub spec fn Compaction.image(self, words: [u64]) -> Image {

@@ -53,6 +53,7 @@ pub fn mark(words: [u64], edit table: [Address], roots_end: Address, image: Proo
       }
     }
 
+    // Only the objects on the list have fields that are still to be scanned.
     prove is_closed(image, table, waiting, 0)
     if next == end_of_list { break }
     (start, end) = (next + 1, next + Header.unpack(words[next]).words())

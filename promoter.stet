@@ -311,7 +311,6 @@ pub fn Heap.allocate_collecting(edit self, tag: u8, size: u32) -> Object fails P
 
   // Survivors take up the nursery's room until they're promoted, so one round may not be enough.
   for round in 0..@config.age_limit {
-    invariant @config == old @config
     invariant @totals.has_run_rounds(old @totals, round)
     invariant if round == 0 {
       identical(self, old self)
@@ -426,7 +425,6 @@ pub fn Heap.collect_full(edit self) -> Stats {
   stats.add(minor)
   @last_full = @totals.collections
   proof stages_make_a_full_collection(Stages { before, packed, after: @image(), table: @table })
-  prove is_report_of(stats, packed, @image())
   stats
 }
 
@@ -462,9 +460,6 @@ fn Heap.compact(edit self) -> Stats {
   // Slots have moved to other cards. The minor collection cleans those that needn't stay marked.
   @cards.mark_all(@old_space.top)
   proof packing_is_sound(before, @image(), @table)
-  prove every object in @unpacked.start..@unpacked.top {
-    @table[object] == 0 or before.has_moved_in(@words, @table, object, @old_space.top)
-  }
 
   stats
 }

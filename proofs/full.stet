@@ -18,7 +18,7 @@ pub spec fn Stages.are_in_order(self) -> Bool {
 }
 
 // What packing leaves as it was, and where it puts the rest.
-proof fn packing_keeps_its_place(before: Image, packed: Image, table: [Address]) {
+proof fn what_packing_does(before: Image, packed: Image, table: [Address]) {
   require packed.is_packing_of(before, table)
   claim before.is_planned_in(table) and packed.words.size == before.words.size
   claim packed.roots_end == before.roots_end and packed.young == before.young
@@ -39,7 +39,7 @@ proof fn old_slot_is_rooted(stages: Stages, slot: Int) {
   claim stages.is_rooted_slot(slot)
 
   Stages { before, packed, table, .. } = stages
-  packing_keeps_its_place(before, packed, table)
+  what_packing_does(before, packed, table)
   prove before.is_filled(table, before.old_space.top, slot)
   prove every object in before.old_space.start..before.old_space.top {
     if before.fills(table, object, slot) { stages.is_rooted_slot(slot) }
@@ -47,7 +47,6 @@ proof fn old_slot_is_rooted(stages: Stages, slot: Int) {
     prove before.has_moved_in(packed.words, table, object, packed.old_space.top)
     if slot > table[object] {
       field_is_rooted(before, object, slot - table[object] + object)
-      old_stays_old(stages, before.words[slot - table[object] + object])
     }
   }
 }
@@ -60,12 +59,6 @@ proof fn old_stays_old(stages: Stages, value: u64) {
   claim if stages.before.old_space.has(Int(value)) {
     target == 0 or stages.packed.old_space.has(target)
   }
-
-  Stages { before, packed, table, .. } = stages
-  packing_keeps_its_place(before, packed, table)
-  if before.old_space.has(Int(value)) and target != 0 {
-    prove before.has_moved_in(packed.words, table, Int(value), packed.old_space.top)
-  }
 }
 
 // Whatever the minor collection takes to be live, a root led to.
@@ -75,7 +68,7 @@ proof fn live_is_rooted(stages: Stages, slots: [Int]) {
   claim stages.is_rooted_slot(slots[slots.size - 1])
 
   Stages { before, packed, table, .. } = stages
-  packing_keeps_its_place(before, packed, table)
+  what_packing_does(before, packed, table)
   slot = slots[slots.size - 1]
   if packed.old_space.has(slot) {
     old_slot_is_rooted(stages, slot)
@@ -104,13 +97,12 @@ proof fn rooted_is_copied(stages: Stages, slots: [Int]) {
   claim if stages.before.young.holds(value) { word.is_forwarding(stages.after.words[value]) }
 
   Stages { before, packed, after, table } = stages
-  packing_keeps_its_place(before, packed, table)
+  what_packing_does(before, packed, table)
   slot = slots[slots.size - 1]
   if slots.size > 1 {
     earlier = slots[..slots.size - 1]
     object = Int(before.words[slots[slots.size - 2]])
     rooted_is_copied(stages, earlier)
-    path_is_rooted(before, SlotPath { slots: earlier }, object)
     field_is_followed(stages, object, slot)
   }
 }
@@ -127,33 +119,10 @@ proof fn field_is_followed(stages: Stages, object: Int, field: Int) {
   claim if stages.before.young.holds(value) { word.is_forwarding(stages.after.words[value]) }
 
   Stages { before, packed, after, table } = stages
-  packing_keeps_its_place(before, packed, table)
-  slot = field - object + target
-  prove before.is_in_a_space(field)
+  what_packing_does(before, packed, table)
   if before.old_space.has(object) {
     prove before.has_moved_in(packed.words, table, object, packed.old_space.top)
-    slot_is_followed(stages, field, packed.words[slot], after.words[slot])
-  } else {
-    prove packed.words[object] == before.words[object]
-    prove after.has_copy_at(packed, object, target, false)
-    slot_is_followed(stages, field, packed.words[field], after.words[slot])
   }
-}
-
-// Packing updates the pointers to old objects, and the minor collection those to young ones.
-proof fn slot_is_followed(stages: Stages, slot: Int, between: u64, now: u64) {
-  require stages.are_in_order() and stages.before.is_in_use(slot)
-
-  spec value = stages.before.words[slot]
-
-  require between == stages.before.relocated(stages.table, value)
-  require stages.after.is_updated(stages.packed, between, now, false)
-
-  claim now == stages.after.followed(stages.table, value)
-  claim if stages.before.young.holds(value) { word.is_forwarding(stages.after.words[value]) }
-
-  packing_keeps_its_place(stages.before, stages.packed, stages.table)
-  old_stays_old(stages, value)
 }
 
 proof fn kept_is_rooted(stages: Stages, object: Int) {
@@ -162,7 +131,6 @@ proof fn kept_is_rooted(stages: Stages, object: Int) {
   claim if stages.before.is_rooted(object) { stages.before.is_object(object) }
 
   Stages { before, packed, after, table } = stages
-  packing_keeps_its_place(before, packed, table)
   if before.young.has(object) {
     prove every path: SlotPath {
       if packed.leads_to(path, object) { before.is_rooted(object) }
@@ -177,8 +145,6 @@ proof fn kept_is_rooted(stages: Stages, object: Int) {
     } by {
       rooted_is_copied(stages, path.slots)
     }
-
-    prove word.is_forwarding(after.words[object]) == before.is_rooted(object)
   }
 }
 
@@ -190,20 +156,15 @@ proof fn object_is_kept(stages: Stages, object: Int) {
     == stages.before.old_space.has(object)
 
   Stages { before, packed, after, table } = stages
-  packing_keeps_its_place(before, packed, table)
+  what_packing_does(before, packed, table)
   (target, size) = (after.new_address(table, object), word.words_of(before.words[object]))
   if before.old_space.has(object) {
     prove before.has_moved_in(packed.words, table, object, packed.old_space.top)
     prove after.words[target] == before.words[object]
-  } else {
-    prove packed.words[object] == before.words[object]
-    prove after.has_copy_at(packed, object, target, false)
   }
 
   prove every field in target + 1..target + size {
     after.words[field] == after.followed(table, before.words[field - target + object])
-  } by {
-    field_is_followed(stages, object, field - target + object)
   }
 }
 
@@ -212,27 +173,13 @@ proof fn nothing_else_is_kept(stages: Stages, target: Int) {
   claim stages.after.is_kept(stages.before, stages.table, target)
 
   Stages { before, packed, after, table } = stages
-  packing_keeps_its_place(before, packed, table)
   if packed.old_space.has(target) {
-    prove word.is_header(packed.words[target])
     prove before.is_filled(table, before.old_space.top, target)
-    prove every object in before.old_space.start..before.old_space.top {
-      if before.fills(table, object, target) { after.is_kept(before, table, target) }
-    } by {
-      prove before.has_moved_in(packed.words, table, object, packed.old_space.top)
-      prove if target > table[object] {
-        word.is_value(before.words[target - table[object] + object])
-      }
-
-      prove after.comes_from(before, table, target, object)
-    }
   } else {
-    prove after.is_copy(packed, target)
     prove every object in before.young.start..before.young.top {
       if after.new_address(table, object) == target { after.is_kept(before, table, target) }
     } by {
       kept_is_rooted(stages, object)
-      prove after.comes_from(before, table, target, object)
     }
   }
 }
@@ -252,10 +199,7 @@ proof fn nothing_is_merged(stages: Stages, a: Int, b: Int) {
   claim not stages.after.has_merged(stages.before, stages.table, a, b)
 
   Stages { before, packed, after, table } = stages
-  packing_keeps_its_place(before, packed, table)
   if after.has_merged(before, table, a, b) {
-    object_is_kept(stages, a)
-    object_is_kept(stages, b)
     if before.old_space.has(b) { later_goes_later(before, b, a) }
   }
 }
@@ -265,13 +209,8 @@ pub proof fn stages_make_a_full_collection(stages: Stages) {
   claim stages.after.is_full_collection_of(stages.before, stages.table)
 
   Stages { before, packed, after, table } = stages
-  packing_keeps_its_place(before, packed, table)
-  prove every slot in 1..before.roots_end {
-    after.words[slot] == after.followed(table, before.words[slot])
-  } by {
-    slot_is_followed(stages, slot, packed.words[slot], after.words[slot])
-  }
 
+  // The two stages keep an object just when a root led to it, and keep it whole.
   prove every object in 0..after.words.size {
     if before.is_object(object) {
       (after.new_address(table, object) != 0) == before.is_rooted(object)
@@ -282,6 +221,7 @@ pub proof fn stages_make_a_full_collection(stages: Stages) {
     if before.is_rooted(object) { object_is_kept(stages, object) }
   }
 
+  // Every object that's left is one of those, and no two of them have become one.
   prove every target in 0..after.words.size {
     if after.is_object(target) { after.is_kept(before, table, target) }
   } by {

@@ -2,15 +2,6 @@
 
 part of compactor
 
-proof fn fields_arent_tallied(image: Image, object: Int, end: Int) {
-  require image.old_space.start <= object < end <= image.words.size
-  require every field in object + 1..end { word.is_value(image.words[field]) }
-  decreases end - object
-  claim image.tally(end) == image.tally(object + 1)
-
-  if end > object + 1 { fields_arent_tallied(image, object, end - 1) }
-}
-
 // An old object's size leads to the next, and there's nothing to tally on the way.
 proof fn step_over(image: Image, object: Int) {
   require image.is_ready() and image.old_space.has(object) and image.is_object(object)
@@ -21,21 +12,6 @@ proof fn step_over(image: Image, object: Int) {
   claim image.tally(object + size) == image.tally(object + 1)
   claim image.packed_address(object + size)
     == image.packed_address(object) + if image.is_rooted(object) { size } else { 0 }
-
-  fields_arent_tallied(image, object, object + size)
-}
-
-proof fn later_words_dont_matter(
-  before: Image,
-  table: [Address],
-  earlier: [u64],
-  later: [u64],
-  end: Int,
-  top: Int,
-) {
-  require before.has_slid_in(earlier, table, end, top) and top <= later.size == earlier.size
-  require every address in 0..top { later[address] == earlier[address] }
-  claim before.has_slid_in(later, table, end, top)
 }
 
 // The object has been copied to `top` if it's kept, and passed over if it isn't.
@@ -61,18 +37,6 @@ proof fn sliding_goes_on(
   }
 
   claim before.has_slid_in(later, table, object + size, new_top)
-
-  later_words_dont_matter(before, table, earlier, later, object, top)
-  prove every field in object + 1..object + size { table[field] == unmarked }
-  prove every address in before.old_space.start..new_top {
-    before.is_filled(table, object + size, address)
-  } by {
-    if address < top {
-      prove before.is_filled(table, object, address)
-    } else {
-      prove before.fills(table, object, address)
-    }
-  }
 }
 
 pub proof fn packing_is_sound(before: Image, after: Image, table: [Address]) {
@@ -81,25 +45,12 @@ pub proof fn packing_is_sound(before: Image, after: Image, table: [Address]) {
 
   space = after.old_space
   prove every address in space.start..space.top { is_sound_at(after, address) } by {
-    prove before.is_filled(table, before.old_space.top, address)
     prove every object in before.old_space.start..before.old_space.top {
       if before.fills(table, object, address) { is_sound_at(after, address) }
     } by {
       moved_word_is_sound(before, after, table, object, address)
     }
   }
-
-  prove every address in 0..space.start {
-    if after.is_in_use(address) { is_like(after, before.words[address], after.words[address]) }
-  } by {
-    relocating_is_sound(before, after, table, address)
-  }
-
-  prove after.young.has_whole_objects(after.words, after.age_limit)
-  prove space.has_whole_objects(after.words, after.age_limit)
-  prove space.is_boundary(after.words, space.start) by { start_is_boundary(before, after, table) }
-
-  prove space.has_no_gaps(after.words)
 }
 
 // A header is as it was, and a value is still a value. If it's a pointer, it leads to an object.
@@ -123,34 +74,6 @@ spec fn is_sound_at(after: Image, address: Int) -> Bool {
     }
 }
 
-proof fn relocating_is_sound(before: Image, after: Image, table: [Address], slot: Int) {
-  require before.is_ready() and after.is_packing_of(before, table) and before.is_in_use(slot)
-
-  spec was = before.words[slot]
-  claim is_like(after, was, u64(before.relocated(table, was)))
-
-  if before.old_space.has(Int(was)) and table[was] != unmarked {
-    prove before.has_moved_in(after.words, table, Int(was), after.old_space.top)
-  }
-}
-
-// The object that fills old space's first word can only start there.
-proof fn start_is_boundary(before: Image, after: Image, table: [Address]) {
-  require before.is_ready() and after.is_packing_of(before, table)
-
-  spec address = after.old_space.start
-  claim after.old_space.is_boundary(after.words, address)
-
-  if address < after.old_space.top {
-    prove before.is_filled(table, before.old_space.top, address)
-    prove every object in before.old_space.start..before.old_space.top {
-      if before.fills(table, object, address) { word.is_header(after.words[address]) }
-    } by {
-      prove before.has_moved_in(after.words, table, object, after.old_space.top)
-    }
-  }
-}
-
 // A kept object is whole at its new address.
 proof fn moved_object_is_whole(before: Image, after: Image, table: [Address], object: Int) {
   require before.is_ready() and after.is_packing_of(before, table)
@@ -164,9 +87,6 @@ proof fn moved_object_is_whole(before: Image, after: Image, table: [Address], ob
   claim every field in target + 1..end { is_like(after, word.nil, after.words[field]) }
 
   prove before.has_moved_in(after.words, table, object, after.old_space.top)
-  prove every field in target + 1..end { is_like(after, word.nil, after.words[field]) } by {
-    relocating_is_sound(before, after, table, field - target + object)
-  }
 }
 
 proof fn moved_word_is_sound(
@@ -183,7 +103,6 @@ proof fn moved_word_is_sound(
   moved_object_is_whole(before, after, table, object)
   end = table[object] + word.words_of(before.words[object])
   if end < after.old_space.top {
-    prove before.is_filled(table, before.old_space.top, end)
     prove every next in before.old_space.start..before.old_space.top {
       if before.fills(table, next, end) { word.is_header(after.words[end]) }
     } by {

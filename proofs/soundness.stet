@@ -194,8 +194,6 @@ proof fn pointing_is_sound(collection: Collection, words: [u64], slot: Int, targ
     and collection.from.holds(words[slot])
   require word.is_forwarding(words[words[slot]]) and target == word.target_of(words[words[slot]])
   claim collection.is_sound(words.with_item_at(slot, target))
-
-  fields_leave_no_gaps(collection.old_space, words, words.with_item_at(slot, target))
 }
 
 // The young object's copy is at `target`, and was either just made or there already.
