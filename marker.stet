@@ -46,7 +46,7 @@ pub fn mark(words: [u64], edit table: [Address], roots_end: Address, image: Proo
 
       proof slot_is_rooted(image, start, end, slot)
       value = words[slot]
-      if word.is_pointer(value) and table[value] == unmarked {
+      if word.leads_to_object(value) and table[value] == unmarked {
         table[value] = next
         next = Address(value)
         spec waiting = waiting + [next]

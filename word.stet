@@ -76,7 +76,11 @@ pub fn one_older(header: u64) -> u64 {
   header + 1
 }
 
-pub fn is_pointer(word: u64) -> Bool { nil < word < number_kind }
+pub fn leads_to_object(word: u64) -> Bool {
+  claim result == is_pointer(word)
+
+  word != nil and word < number_kind
+}
 
 pub fn is_header(word: u64) -> Bool { header_kind <= word < forwarding_kind }
 
@@ -101,6 +105,8 @@ pub fn pack_number(number: Number) -> u64 { number_kind + u64(number + number_bi
 
 // The rest of these tests and parts are for claims. A value is what a field or a root may hold.
 pub spec fn is_value(word: u64) -> Bool { word < header_kind }
+
+pub spec fn is_pointer(word: u64) -> Bool { nil < word < number_kind }
 
 pub spec fn target_of(forwarding: u64) -> Int { forwarding - forwarding_kind }
 
