@@ -76,7 +76,7 @@ Problem is Shown {
     match self {
       :nursery_full => "the nursery has no room for the object"
       :object_too_large => "the object needs more words than young_words"
-      :stale_object => "the object has moved or died in a collection"
+      :stale_object => "a collection has made the reference stale"
       :no_such_object => "the object isn't in this heap"
       :no_such_field => "the object has no such field"
       :no_such_root => "the heap has no such root"

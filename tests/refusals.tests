@@ -34,6 +34,10 @@ test "every call refuses an object that has moved, and changes nothing" {
   expect heap.words == before
 }
 
+test "the stale refusal doesn't say that the object has moved or died" {
+  expect "{Problem.stale_object}" == "a collection has made the reference stale"
+}
+
 test "every call refuses another heap's object if there's none at that address" {
   var heap = small_heap()
   holder = build_in_root(edit heap, 0, [:number(1), :nil])
