@@ -7,6 +7,7 @@
 
 pub module
 
+import ./ages
 import ./cards { CardTable }
 import ./collector { Collection }
 import ./compactor { Compaction, is_only_packing, packing_is_sound }
@@ -35,7 +36,7 @@ pub data Config {
   young_words: Capacity,
   old_words: Capacity,
   // An object grows one older with each collection that it survives, and is promoted when it
-  // reaches this age.
+  // reaches this age. It's the only part that can change, by `set_age_limit`.
   age_limit: AgeLimit = 3,
   // How many roots there are. They're numbered from 0, and start as nil.
   roots: Capacity = 16,
@@ -125,8 +126,9 @@ pub type Heap {
   claim every pub method except [collect, collect_full, allocate_collecting] {
     @totals == old @totals
   }
-  // The configuration never changes, and `follow` gives the same answers until the next collection.
-  claim every pub method { @config == old @config }
+  // The age limit stays as it was set last, and the rest of the configuration never changes.
+  claim every pub method except [set_age_limit] { @config == old @config }
+  // `follow` gives the same answers until the next collection.
   claim every pub method except [collect, collect_full, allocate_collecting] {
     @idle == old @idle
       and (@table, @unpacked, @last_full) == old (@table, @unpacked, @last_full)
@@ -462,6 +464,19 @@ fn Heap.compact(edit self) -> Stats {
   proof packing_is_sound(before, @image(), @table)
 
   stats
+}
+
+// Sets the age limit for later collections. No age may be over the limit, so any that would be
+// comes down to it, in old space too. Nothing moves, and no Object goes stale.
+pub fn Heap.set_age_limit(edit self, limit: AgeLimit) {
+  claim @config == Config { ..old @config, age_limit: limit }
+
+  if limit < @config.age_limit {
+    ages.cap(edit @words, @young.start, @young.top, limit)
+    ages.cap(edit @words, @old_space.start, @old_space.top, limit)
+  }
+
+  @config.age_limit = limit
 }
 
 // Finds an object from just before the last collection, of either kind. Returns none if it died

@@ -29,7 +29,7 @@ pub type Address = Int where 0 <= it < 1 << kind_shift
 // A number that fits in a word beside the two bits of its kind.
 pub type Number = Int where -number_bias <= it < number_bias
 
-// The number of collections that an object has survived, up to its heap's age limit.
+// An object grows one older with each collection that it survives, up to its heap's age limit.
 pub type Age = Int where 0 <= it <= 3
 pub type AgeLimit = Int where 1 <= it <= 3
 
