@@ -15,6 +15,8 @@ data Node { tag: u8, cells: List<Cell>, age: Int = 0, place: Place = :nursery, o
 
 data World {
   heap: Heap,
+  // What the heap was made with, but for the age limit, which is the one that was set last.
+  config: Config,
   roots: List<Cell>,
   nodes: List<Node> = [],
   // What each collection so far has done.
@@ -32,6 +34,7 @@ fn Node.is_old(self) -> Bool { @object is not none and @place == :old_space }
 fn World.new(seed: u64, config: Config) -> World {
   World {
     heap: Heap.new(config),
+    config,
     roots: List.filled(config.roots, Cell.nil),
     rng: random.new(seed),
   }
@@ -132,7 +135,7 @@ fn World.old_words_free(self) -> Int { @heap.config.old_words - @words_in(:old_s
 
 // The survivor space fills from its start, so the latest object to be undone is the furthest in.
 fn World.check_failure(self, reported: FailedPromotion?, free_before: Int) {
-  config = @heap.config
+  config = @config
   undone = @nodes.filter(node => {
     node.object is not none and node.place == :survivor_space and node.age == config.age_limit
   })
@@ -165,7 +168,7 @@ fn World.check_totals(self) {
 
 // Ages a young node that's live, and counts it.
 fn World.survive(edit self, id: Int, edit stats: Stats) {
-  config = @heap.config
+  config = @config
   is_promoted = @heap.place_of(@object(id)) == :old_space
 
   edit node = @nodes[id]
@@ -192,6 +195,8 @@ fn World.survive(edit self, id: Int, edit stats: Stats) {
 
 // The heap has each node once, with the right contents, and has nothing else.
 fn World.check(self) {
+  expect @heap.config == @config
+
   var taken = Set<Int>()
   for node in @nodes {
     object = node.object else continue
@@ -230,6 +235,20 @@ fn World.allocate(edit self, size: Size) -> Int? {
   expect fits
   @nodes.push(Node { tag, cells: List.filled(size, Cell.nil), object })
   @nodes.size - 1
+}
+
+// Only the ages that are over the new limit change, and each Object is as good as it was.
+fn World.set_age_limit(edit self, limit: AgeLimit) {
+  before = copy @heap
+  @heap.set_age_limit(limit)
+  if limit >= @config.age_limit { expect @heap.words == before.words }
+
+  @config.age_limit = limit
+  for edit node in @nodes { node.age = min(node.age, limit) }
+  for object in @just_stale { expect @heap.follow(object) == before.follow(object) }
+  @check_totals()
+  @check()
+  @check_stale()
 }
 
 fn World.set_field(edit self, id: Int, index: Int, cell: Cell) {
@@ -287,6 +306,11 @@ fn World.any_step(edit self) {
   if @rng.below(10) == 0 { @collect(is_full: true) } else { @step() }
 }
 
+// Mixes changes of the age limit in too.
+fn World.tuning_step(edit self) {
+  if @rng.below(6) == 0 { @set_age_limit(1 + @rng.below(3)) } else { @any_step() }
+}
+
 fn World.run(edit self, steps: Size) {
   for _ in 0..steps { @step() }
   @collect()
@@ -324,14 +348,15 @@ test "the allocation that collects runs the rounds that a caller would, and no m
   age_limit: AgeLimit,
 ) {
   var world = World.new(seed, Config { young_words: young, old_words, age_limit, roots: 3 })
-  for _ in 0..12 {
+  for attempt in 0..18 {
     for _ in 0..5 { world.step() }
+    if attempt >= 12 { world.set_age_limit(1 + world.rng.below(3)) }
     var heap = copy world.heap
     size = world.rng.below(young + 2)
     is_made = is_allocated_collecting(edit heap, size)
 
     var rounds = 0
-    while size < young and not world.has_room_for(size) and rounds < age_limit {
+    while size < young and not world.has_room_for(size) and rounds < world.config.age_limit {
       world.collect()
       if world.history.last()?.last_failure is not none { world.collect(is_full: true) }
       rounds += 1
@@ -386,6 +411,22 @@ test "a roomy heap agrees with the graph through collections of both kinds" {
   expect world.heap.totals.objects_reclaimed > 0 and world.heap.totals.objects_moved > 0
 }
 
+test "a cramped heap agrees with the graph as its age limit changes" (
+  seed: u64,
+  young: u8,
+  old_words: u8,
+  age_limit: AgeLimit,
+) {
+  var world = World.new(seed, Config { young_words: young, old_words, age_limit, roots: 3 })
+  for _ in 0..100 { world.tuning_step() }
+}
+
+test "a roomy heap agrees with the graph as its age limit changes" {
+  var world = World.new(each(1, 2, 3), Config { young_words: 1500, old_words: 400, roots: 12 })
+  for _ in 0..400 { world.tuning_step() }
+  expect world.heap.totals.objects_moved > 0 and world.heap.totals.undone_old_space_full > 0
+}
+
 test "copying in bulk leaves every word as copying one by one does" (
   seed: u64,
   age_limit: AgeLimit,
@@ -402,6 +443,12 @@ test "copying in bulk leaves every word as copying one by one does" (
   for _ in 0..40 {
     bulk.any_step()
     plain.any_step()
+    expect bulk.heap.words == plain.heap.words and bulk.heap.totals == plain.heap.totals
+  }
+
+  for _ in 0..30 {
+    bulk.tuning_step()
+    plain.tuning_step()
     expect bulk.heap.words == plain.heap.words and bulk.heap.totals == plain.heap.totals
   }
 }
