@@ -105,6 +105,9 @@ pub type Heap {
   unpacked: Space,
   // How many collections there had been when the last full one ended.
   last_full: Int = 0,
+  // For the age limits 1 and 2, an address before which no old object is older than that. An old
+  // object never ages, so lowering the limit needn't look there again.
+  capped_to: [Address; 2],
 }
   // The spaces have the sizes that were asked for, and are laid out as at the top of this file.
   claim @young.capacity() == @config.young_words and @idle.capacity() == @config.young_words
@@ -252,6 +255,7 @@ pub fn Heap.new(config: Config) -> Heap {
     cards: CardTable.new(old_space),
     table: List<Address>.filled(words.size, 0),
     unpacked: old_space,
+    capped_to: [old_space.start; 2],
   }
 }
 
@@ -461,6 +465,9 @@ fn Heap.compact(edit self) -> Stats {
 
   // Slots have moved to other cards. The minor collection cleans those that needn't stay marked.
   @cards.mark_all(@old_space.top)
+
+  // An object whose age hasn't been capped may have slid in among those that have.
+  @capped_to = [@old_space.start; 2]
   proof packing_is_sound(before, @image(), @table)
 
   stats
@@ -473,7 +480,8 @@ pub fn Heap.set_age_limit(edit self, limit: AgeLimit) {
 
   if limit < @config.age_limit {
     ages.cap(edit @words, @young.start, @young.top, limit)
-    ages.cap(edit @words, @old_space.start, @old_space.top, limit)
+    ages.cap(edit @words, @capped_to[limit - 1], @old_space.top, limit)
+    @capped_to[limit - 1] = @old_space.top
   }
 
   @config.age_limit = limit

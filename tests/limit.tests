@@ -135,6 +135,26 @@ test "a survivor that was older than a lowered limit is promoted by the next col
   expect state_of(heap, 0) == (:old_space, 1)
 }
 
+test "lowering the limit again caps what's been promoted since, even if it has been packed" {
+  (limit, is_packed) = (each(1, 2), each(false, true))
+  var heap = new_heap(3)
+  for root in 0..2 {
+    heap.set_age_limit(3)
+    _ = build_in_root(edit heap, root, [])
+    for _ in 0..3 { _ = heap.collect() }
+
+    // The second object slides to where the first one was capped.
+    if root == 1 and is_packed {
+      heap.set_root(0, :nil)
+      expect heap.collect_full().objects_moved == 1
+    }
+
+    expect state_of(heap, root) == (:old_space, 3)
+    heap.set_age_limit(limit)
+    expect state_of(heap, root) == (:old_space, limit)
+  }
+}
+
 test "an Object from before a full collection can still be followed" {
   var heap = new_heap(3)
   for root in 0..2 { _ = build_in_root(edit heap, root, []) }
