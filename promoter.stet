@@ -7,7 +7,7 @@
 
 pub module
 
-import ./ages
+import ./ages { capping_is_sound, is_capping_of }
 import ./cards { CardTable }
 import ./collector { Collection }
 import ./compactor { Compaction, is_only_packing, packing_is_sound }
@@ -120,6 +120,7 @@ pub type Heap {
   claim @forwards_to_objects()
   claim @unpacked.start == @old_space.start and @unpacked.end == @old_space.end
   claim @table.size == @words.size and @relocates_to_objects()
+  claim @is_capped_to(@capped_to[0], 1) and @is_capped_to(@capped_to[1], 2)
   claim every slot, value in @words {
     if first_root <= slot < first_root + @config.roots { word.is_value(value) }
   }
@@ -176,6 +177,13 @@ spec fn Heap.relocates_to_objects(self) -> Bool {
   }
 }
 
+// No old object before the address `end` is older than the limit.
+spec fn Heap.is_capped_to(self, end: Int, limit: AgeLimit) -> Bool {
+  @old_space.start <= end <= @old_space.top and every address, value in @words {
+    if @old_space.start <= address < end and word.is_header(value) { word.age_of(value) <= limit }
+  }
+}
+
 // Whether the Object is still good, and there's an object at its address.
 spec fn Heap.has(self, object: Object) -> Bool {
   object.epoch == (if object.is_old { @totals.full_collections } else { @totals.collections })
@@ -204,6 +212,14 @@ spec fn Heap.follows_only_from(self, before: Heap) -> Bool {
       @is_stale(object) and @can_follow(object)
     }) and if before.is_stale(object) { not @has_just_gone_stale(object) }
   }
+}
+
+spec type Answer = found(Object?) | refused(Problem)
+
+// What `follow` returns, or why it's refused.
+spec fn Heap.answer_for(self, object: Object) -> Answer {
+  found = @follow(object) catch problem { return :refused(problem) }
+  :found(found)
 }
 
 // Whether this is the one Object that the heap gives out for an object.
@@ -477,7 +493,21 @@ fn Heap.compact(edit self) -> Stats {
 // comes down to it, in old space too. Nothing moves, and no Object goes stale.
 pub fn Heap.set_age_limit(edit self, limit: AgeLimit) {
   claim @config == Config { ..old @config, age_limit: limit }
+  claim terminates
+  claim never panics
 
+  // Nothing else changes but the ages that were over the limit.
+  claim identical(self, Heap { ..old self, config: @config, words: @words, capped_to: @capped_to })
+  claim is_capping_of(@image(), (old self).image())
+  claim if limit >= old @config.age_limit { @words == old @words }
+  claim if limit == old @config.age_limit { identical(self, old self) }
+
+  // An Object that the caller has kept is as good as it was, and can be followed as it could.
+  claim every object: Object {
+    @has(object) == (old self).has(object) and @answer_for(object) == (old self).answer_for(object)
+  }
+
+  spec before = @image()
   if limit < @config.age_limit {
     ages.cap(edit @words, @young.start, @young.top, limit)
     ages.cap(edit @words, @capped_to[limit - 1], @old_space.top, limit)
@@ -485,6 +515,7 @@ pub fn Heap.set_age_limit(edit self, limit: AgeLimit) {
   }
 
   @config.age_limit = limit
+  proof capping_is_sound(before, @image())
 }
 
 // Finds an object from just before the last collection, of either kind. Returns none if it died
