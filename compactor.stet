@@ -130,6 +130,7 @@ fn Compaction.slide(self, edit words: [u64], table: [Address], before: ProofOnly
       @old_space.start <= address < object or value == (old words)[address]
     }
 
+    // The kept objects so far fill old space up to `target`.
     invariant before.has_slid_in(words, table, object, target)
     decreases @old_space.top - object
 

@@ -159,7 +159,10 @@ proof fn object_is_kept(stages: Stages, object: Int) {
   what_packing_does(before, packed, table)
   (target, size) = (after.new_address(table, object), word.words_of(before.words[object]))
   if before.old_space.has(object) {
+    // Packing moves an old object whole.
     prove before.has_moved_in(packed.words, table, object, packed.old_space.top)
+
+    // The minor collection then leaves its header alone.
     prove after.words[target] == before.words[object]
   }
 
