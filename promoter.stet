@@ -7,6 +7,7 @@
 
 pub module
 
+import cost
 import ./ages { capping_is_sound, is_capping_of }
 import ./cards { CardTable }
 import ./collector { Collection }
@@ -138,6 +139,10 @@ pub type Heap {
       and (@table, @unpacked, @last_full) == old (@table, @unpacked, @last_full)
       and every address in @idle.start..@idle.top { @words[address] == (old @words)[address] }
   }
+  // Only a collection gives `set_age_limit` words to go over again.
+  claim every pub method {
+    if @totals.collections == old @totals.collections { @words_capped() >= old @words_capped() }
+  }
   // An Object that's stale stays so, even if its address is used again.
   claim every pub method {
     every object: Object {
@@ -183,6 +188,10 @@ spec fn Heap.is_capped_to(self, end: Int, limit: AgeLimit) -> Bool {
     if @old_space.start <= address < end and word.is_header(value) { word.age_of(value) <= limit }
   }
 }
+
+// The words that lowering the limit needn't go over again, counted once for each of the limits 1
+// and 2.
+spec fn Heap.words_capped(self) -> Int { @capped_to[0] + @capped_to[1] - 2 * @old_space.start }
 
 // Whether the Object is still good, and there's an object at its address.
 spec fn Heap.has(self, object: Object) -> Bool {
@@ -495,6 +504,11 @@ pub fn Heap.set_age_limit(edit self, limit: AgeLimit) {
   claim @config == Config { ..old @config, age_limit: limit }
   claim terminates
   claim never panics
+
+  // Each step adds a word to a count that only a collection lowers. So all the changes between two
+  // collections go over the words in use at most twice.
+  claim cost.steps() <= @words_capped() - old @words_capped()
+  claim 0 <= old @words_capped() and @words_capped() <= 2 * (@young.used() + @old_space.used())
 
   // Nothing else changes but the ages that were over the limit.
   claim identical(self, Heap { ..old self, config: @config, words: @words, capped_to: @capped_to })
