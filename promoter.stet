@@ -106,9 +106,11 @@ pub type Heap {
   unpacked: Space,
   // How many collections there had been when the last full one ended.
   last_full: Int = 0,
-  // For the age limits 1 and 2, an address before which no old object is older than that. An old
-  // object never ages, so lowering the limit needn't look there again.
-  capped_to: [Address; 2],
+  // For the age limits 1 and 2, an address before which no object of the space is older than that,
+  // so lowering the limit needn't look there again. Only a collection ages a young object, and
+  // nothing ages an old one.
+  young_capped_to: [Address; 2],
+  old_capped_to: [Address; 2],
 }
   // The spaces have the sizes that were asked for, and are laid out as at the top of this file.
   claim @young.capacity() == @config.young_words and @idle.capacity() == @config.young_words
@@ -121,7 +123,10 @@ pub type Heap {
   claim @forwards_to_objects()
   claim @unpacked.start == @old_space.start and @unpacked.end == @old_space.end
   claim @table.size == @words.size and @relocates_to_objects()
-  claim @is_capped_to(@capped_to[0], 1) and @is_capped_to(@capped_to[1], 2)
+  claim @is_capped_to(@young, @young_capped_to[0], 1)
+  claim @is_capped_to(@young, @young_capped_to[1], 2)
+  claim @is_capped_to(@old_space, @old_capped_to[0], 1)
+  claim @is_capped_to(@old_space, @old_capped_to[1], 2)
   claim every slot, value in @words {
     if first_root <= slot < first_root + @config.roots { word.is_value(value) }
   }
@@ -182,16 +187,20 @@ spec fn Heap.relocates_to_objects(self) -> Bool {
   }
 }
 
-// No old object before the address `end` is older than the limit.
-spec fn Heap.is_capped_to(self, end: Int, limit: AgeLimit) -> Bool {
-  @old_space.start <= end <= @old_space.top and every address, value in @words {
-    if @old_space.start <= address < end and word.is_header(value) { word.age_of(value) <= limit }
+// No object of the space before the address `end` is older than the limit.
+spec fn Heap.is_capped_to(self, space: Space, end: Int, limit: AgeLimit) -> Bool {
+  space.start <= end <= space.top and every address, value in @words {
+    if space.start <= address < end and word.is_header(value) { word.age_of(value) <= limit }
   }
 }
 
 // The words that lowering the limit needn't go over again, counted once for each of the limits 1
 // and 2.
-spec fn Heap.words_capped(self) -> Int { @capped_to[0] + @capped_to[1] - 2 * @old_space.start }
+spec fn Heap.words_capped(self) -> Int {
+  young_words = @young_capped_to[0] + @young_capped_to[1] - 2 * @young.start
+  old_words = @old_capped_to[0] + @old_capped_to[1] - 2 * @old_space.start
+  young_words + old_words
+}
 
 // Whether the Object is still good, and there's an object at its address.
 spec fn Heap.has(self, object: Object) -> Bool {
@@ -280,7 +289,8 @@ pub fn Heap.new(config: Config) -> Heap {
     cards: CardTable.new(old_space),
     table: List<Address>.filled(words.size, 0),
     unpacked: old_space,
-    capped_to: [old_space.start; 2],
+    young_capped_to: [young.start; 2],
+    old_capped_to: [old_space.start; 2],
   }
 }
 
@@ -407,6 +417,7 @@ pub fn Heap.collect(edit self) -> Stats {
   @idle = collection.from
   @young = collection.survivors
   @nursery_start = @young.top
+  @young_capped_to = [@young.start; 2]
   @old_space = collection.old_space
   @totals.add(collection.stats)
   collection.stats
@@ -492,7 +503,7 @@ fn Heap.compact(edit self) -> Stats {
   @cards.mark_all(@old_space.top)
 
   // An object whose age hasn't been capped may have slid in among those that have.
-  @capped_to = [@old_space.start; 2]
+  @old_capped_to = [@old_space.start; 2]
   proof packing_is_sound(before, @image(), @table)
 
   stats
@@ -511,7 +522,14 @@ pub fn Heap.set_age_limit(edit self, limit: AgeLimit) {
   claim 0 <= old @words_capped() and @words_capped() <= 2 * (@young.used() + @old_space.used())
 
   // Nothing else changes but the ages that were over the limit.
-  claim identical(self, Heap { ..old self, config: @config, words: @words, capped_to: @capped_to })
+  claim identical(self, Heap {
+    ..old self,
+    config: @config,
+    words: @words,
+    young_capped_to: @young_capped_to,
+    old_capped_to: @old_capped_to,
+  })
+
   claim is_capping_of(@image(), (old self).image())
   claim if limit >= old @config.age_limit { @words == old @words }
   claim if limit == old @config.age_limit { identical(self, old self) }
@@ -523,9 +541,10 @@ pub fn Heap.set_age_limit(edit self, limit: AgeLimit) {
 
   spec before = @image()
   if limit < @config.age_limit {
-    ages.cap(edit @words, @young.start, @young.top, limit)
-    ages.cap(edit @words, @capped_to[limit - 1], @old_space.top, limit)
-    @capped_to[limit - 1] = @old_space.top
+    ages.cap(edit @words, @young_capped_to[limit - 1], @young.top, limit)
+    ages.cap(edit @words, @old_capped_to[limit - 1], @old_space.top, limit)
+    @young_capped_to[limit - 1] = @young.top
+    @old_capped_to[limit - 1] = @old_space.top
   }
 
   @config.age_limit = limit
