@@ -1,6 +1,6 @@
 // Objects that a heap has to refuse: its own that have moved, and those of another heap.
 
-import promoter { Capacity, Config, Heap, Object, Problem }
+import promoter { Capacity, Config, Copying, Heap, Object, Problem }
 import ./helpers { build_in_root, object_in }
 
 // The roots are at 1 and 2, the young halves start at 3 and 11, and old space is from 19 to 27.
@@ -31,6 +31,26 @@ test "every call refuses an object that has moved, and changes nothing" {
 
   (holder, before) = (object_in(heap.root(0)), copy heap.words)
   expect problems_with(edit heap, object, holder) == [Problem.stale_object; 6]
+  expect heap.words == before
+}
+
+test "a stale object is refused as stale, whatever the index" {
+  var heap = Heap.new(Config { young_words: 64, old_words: 16, copying: each(Copying.all) })
+  stale = heap.allocate(0, 1)
+  _ = heap.collect()
+  good = heap.allocate(0, 1)
+  before = copy heap.words
+
+  for index in [-1, 0, 1] {
+    expect heap.field(stale, index) fails :stale_object
+    expect heap.set_field(stale, index, :number(1)) fails :stale_object
+  }
+
+  for index in [-1, 1] {
+    expect heap.field(good, index) fails :no_such_field
+    expect heap.set_field(good, index, :number(1)) fails :no_such_field
+  }
+
   expect heap.words == before
 }
 
