@@ -597,6 +597,7 @@ pub fn Heap.follow(self, object: Object) -> Object? fails Problem {
 pub fn Heap.place_of(self, object: Object) -> Place fails Problem {
   claim never panics
   claim succeeds == @has(object)
+  claim if @is_stale(object) { fails :stale_object }
   claim if succeeds { (result == :old_space) == @old_space.has(object.address) }
 
   address = @address_of(object)
@@ -618,6 +619,7 @@ pub fn Heap.words_in(self, place: Place) -> Int {
 pub fn Heap.header(self, object: Object) -> Header fails Problem {
   claim never panics
   claim succeeds == @has(object)
+  claim if @is_stale(object) { fails :stale_object }
   claim if succeeds {
     result == Header.unpack(@words[object.address]) and result.age <= @config.age_limit
   }
@@ -628,6 +630,7 @@ pub fn Heap.header(self, object: Object) -> Header fails Problem {
 pub fn Heap.field(self, object: Object, index: Int) -> Value fails Problem {
   claim never panics
   claim succeeds == @has_field(object, index)
+  claim if @is_stale(object) { fails :stale_object }
   claim if succeeds { @has_in_slot(object.address + 1 + index, result) }
   claim if succeeds and result is :object(found) { @has_issued(found) }
 
@@ -637,6 +640,7 @@ pub fn Heap.field(self, object: Object, index: Int) -> Value fails Problem {
 pub fn Heap.set_field(edit self, object: Object, index: Int, value: Value) fails Problem {
   claim never panics
   claim succeeds == ((old self).has_field(object, index) and (old self).accepts(value))
+  claim if (old self).is_stale(object) { fails :stale_object }
   claim if succeeds {
     @has_in_slot(object.address + 1 + index, value)
       and @has_only_set(old self, object.address + 1 + index)
