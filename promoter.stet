@@ -689,9 +689,13 @@ fn Heap.has_just_gone_stale(self, object: Object) -> Bool {
     and (not object.is_old or @last_full == @totals.collections)
 }
 
+fn Heap.refuse_if_stale(self, object: Object) fails Problem {
+  if object.epoch != @epoch(object.is_old) { fail :stale_object }
+}
+
 // Every Object that a caller passes is checked here, so that only a pointer to a header is stored.
 fn Heap.address_of(self, object: Object) -> Address fails Problem {
-  if object.epoch != @epoch(object.is_old) { fail :stale_object }
+  @refuse_if_stale(object)
 
   address = object.address
   is_in_use = @young.holds(u64(address)) or @old_space.holds(u64(address))
@@ -701,6 +705,7 @@ fn Heap.address_of(self, object: Object) -> Address fails Problem {
 
 // A slot is the address of a field or a root.
 fn Heap.field_slot(self, object: Object, index: Int) -> Address fails Problem {
+  @refuse_if_stale(object)
   if not 0 <= index < @header(object).size { fail :no_such_field }
   object.address + 1 + index
 }
