@@ -1,9 +1,10 @@
 // The allocation that collects. test/queue.stet runs it for two million cells.
 
-import promoter { Config, Copying, Header, Heap }
+import promoter { AgeLimit, Config, Copying, Header, Heap }
+import ./helpers { build_in_root, object_in }
 
-fn small_heap() -> Heap {
-  Heap.new(Config { young_words: 8, old_words: 8, age_limit: 2, copying: each(Copying.all) })
+fn small_heap(age_limit: AgeLimit = 2) -> Heap {
+  Heap.new(Config { young_words: 8, old_words: 8, age_limit, copying: each(Copying.all) })
 }
 
 // Puts a new object of four words in a root.
@@ -49,4 +50,38 @@ test "a promotion undone for either reason brings a full collection, even if the
 
   _ = heap.allocate_collecting(0, 3)
   expect collections(heap) == (2, 1)
+}
+
+test "an Object can be followed if the allocation ran just one minor collection" {
+  var heap = small_heap()
+  a = build_in_root(edit heap, 0, [:nil, :nil, :nil])
+  b = heap.allocate(0, 3)
+
+  _ = heap.allocate_collecting(0, 3)
+  expect collections(heap) == (1, 0)
+
+  survivor = object_in(heap.root(0))
+  expect heap.follow(a) == survivor and heap.follow(b) is none
+  expect heap.place_of(survivor) == :survivor_space and heap.header(survivor).age == 1
+}
+
+test "only an old Object can be followed if the allocation ended with a full collection" {
+  var heap = small_heap(1)
+  for root in 0..2 {
+    keep(edit heap, root)
+    expect heap.collect().objects_promoted == 1
+  }
+
+  (c, d) = (object_in(heap.root(0)), object_in(heap.root(1)))
+  heap.set_root(0, :nil)
+  e = build_in_root(edit heap, 2, [:nil, :nil, :nil])
+  _ = heap.allocate(0, 3)
+
+  _ = heap.allocate_collecting(0, 3)
+  expect collections(heap) == (4, 1)
+
+  moved = object_in(heap.root(1))
+  expect heap.follow(c) is none and heap.follow(d) == moved
+  expect moved.address == heap.words.size - heap.config.old_words
+  expect heap.follow(e) fails :stale_object
 }

@@ -366,6 +366,11 @@ test "the allocation that collects runs the rounds that a caller would, and no m
     var expected = copy world.heap
     if is_made { _ = expected.allocate(0, u32(size)) }
     expect heap.words == expected.words and heap.totals == expected.totals
+    for place in Place.all { expect heap.words_in(place) == expected.words_in(place) }
+    for object in world.just_stale { expect heap.follow(object) == expected.follow(object) }
+    for object in world.long_stale.last_items(100) {
+      expect heap.follow(object) fails :stale_object
+    }
 
     // It never gives up while garbage is in the way.
     if not is_made and size < young {
