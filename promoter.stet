@@ -232,6 +232,20 @@ spec fn Heap.follows_only_from(self, before: Heap) -> Bool {
   }
 }
 
+// The heap is just as the latest collection left it, or as it started if there has been none. A
+// full collection ends with a minor one, so it's the latest if the two left the same totals.
+spec fn Heap.is_as_collections_left(self, start: Heap) -> Bool {
+  if last Heap.collect(minor) returned _ {
+    if last Heap.collect_full(full) returned _ and full.totals == minor.totals {
+      identical(self, full)
+    } else {
+      identical(self, minor)
+    }
+  } else {
+    identical(self, start)
+  }
+}
+
 spec type Answer = found(Object?) | refused(Problem)
 
 // What `follow` returns, or why it's refused.
@@ -350,9 +364,27 @@ pub fn Heap.allocate_collecting(edit self, tag: u8, size: u32) -> Object fails P
       and @totals.has_run_rounds(old @totals, @config.age_limit)
   }
 
+  // It's some collections and then one `allocate`, and changes nothing before, between or after
+  // them. Only the minor collection that's inside a full one starts from a packed heap.
+  claim before Heap.collect(heap) {
+    heap.is_as_collections_left(old self)
+      or (last Heap.compact(packed) returned _ and identical(heap, packed))
+  }
+
+  claim before Heap.collect_full(heap) { heap.is_as_collections_left(old self) }
+  claim before Heap.allocate(heap) { heap.is_as_collections_left(old self) }
+  claim never uses Heap.compact except [Heap.collect_full]
+  claim Heap.allocate.calls.size == 1
+  claim every Heap.allocate(heap) returned made {
+    identical(self, heap) and succeeds and result == made
+  }
+
+  claim every Heap.allocate(heap) failed _ { identical(self, heap) and fails }
+
   // Survivors take up the nursery's room until they're promoted, so one round may not be enough.
   for round in 0..@config.age_limit {
     invariant @totals.has_run_rounds(old @totals, round)
+    invariant @is_as_collections_left(old self)
     invariant if round == 0 {
       identical(self, old self)
     } else {
