@@ -21,6 +21,7 @@
 15. However often I change the age limit, all the changes between two collections cost no more than a few passes over the words in use, and a small fixed time each.
 16. A stale `Object` is always refused as stale when I read or write through it, whatever the index.
 17. `allocate_collecting` leaves a heap that answers just as its collections and a plain `allocate` would.
+18. All that README.md calls proved can be proved again by a project that imports the package. The gate doesn't check that, so run slow/importer_proof.sh after changing any code or claim.
 
 ## Other rules
 - The young generation is two equal halves. A collection copies the survivors into the idle half, and the rest of that half is the next nursery.

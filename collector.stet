@@ -50,6 +50,11 @@ pub fn Collection.run(edit self, edit words: [u64], edit cards: CardTable) {
   claim terminates
   claim never panics
 
+  // It copies in the way that was asked for. Each helper that forwards slots claims that too, which
+  // keeps the proof short enough for an importer to find.
+  claim before Collection.forward_one_by_one { old @copying == :one_by_one }
+  claim before Collection.forward_in_bulk { old @copying == :bulk }
+
   // A collection never touches the real heap.
   claim never allocates
   claim never frees
@@ -83,6 +88,8 @@ fn Collection.forward_cards(edit self, edit words: [u64], edit cards: CardTable,
   claim @has_advanced(words, old self, old words) and cards.is_like(old cards)
   claim @are_marked(words, cards, top, top)
   claim (old self).keeps_all_but(old words, words, @old_space.start, top)
+  claim before Collection.forward_one_by_one { old @copying == :one_by_one }
+  claim before Collection.forward_in_bulk { old @copying == :bulk }
 
   var next = @old_space.start
   loop {
@@ -125,6 +132,8 @@ fn Collection.forward_copies(edit self, edit words: [u64], first_promoted: Addre
   claim @are_forwarded(words, first_promoted, @old_space.top)
   claim every slot in 1..@roots_end { words[slot] == (old words)[slot] }
   claim every slot in @old_space.start..first_promoted { words[slot] == (old words)[slot] }
+  claim before Collection.forward_one_by_one { old @copying == :one_by_one }
+  claim before Collection.forward_in_bulk { old @copying == :bulk }
 
   var next_survivor = @survivors.start, next_promoted = first_promoted
   while next_survivor < @survivors.top or next_promoted < @old_space.top {
@@ -146,6 +155,8 @@ fn Collection.forward_slots(edit self, edit words: [u64], start: Address, end: A
   proved require @is_sound(words) and @can_scan(words, start, end)
   claim @has_forwarded(words, old self, old words, start, end)
   claim same as Collection.forward_one_by_one
+  claim before Collection.forward_one_by_one { old @copying == :one_by_one }
+  claim before Collection.forward_in_bulk { old @copying == :bulk }
 
   match @copying {
     :one_by_one => @forward_one_by_one(edit words, start, end)

@@ -425,11 +425,8 @@ pub fn Heap.collect(edit self) -> Stats {
   claim @totals.is_sum_of(old @totals, result)
 
   // It copies in the way that was asked for.
-  claim if @config.copying == :bulk {
-    Collection.forward_one_by_one never called
-  } else {
-    Collection.forward_in_bulk never called
-  }
+  claim before Collection.forward_one_by_one { old @config.copying == :one_by_one }
+  claim before Collection.forward_in_bulk { old @config.copying == :bulk }
 
   // A collection never touches the real heap.
   claim never allocates
