@@ -17,6 +17,11 @@ const max_words = 1 << 31
 // A small heap is timed over and over, until this many words have been collected.
 const total_words = 1 << 23
 
+// The clock counts whole microseconds, so a shorter time could be off by more than a twentieth.
+type Timing = Duration where it >= 20us
+
+fn nanoseconds_each(time: Timing, objects: Int) -> F64 { time.float_seconds() * 1e9 / F64(objects) }
+
 fn build_array(edit heap: Heap, shape: Shape) -> Object {
   count = (heap.config.young_words - 1) / (object_words + 1)
   array = heap.allocate(0, u32(count))
@@ -78,9 +83,9 @@ fn measure(shape: Shape, config: Config, edit best: [F64; 3]) {
     for edit nanoseconds in best {
       start = Clock.monotonic()
       stats = heap.collect()
-      seconds = (Clock.monotonic() - start).float_seconds()
+      time = Clock.monotonic() - start
       if is_timed {
-        nanoseconds = min(nanoseconds, seconds * 1e9 / F64(stats.objects_copied))
+        nanoseconds = min(nanoseconds, nanoseconds_each(time, stats.objects_copied))
       }
     }
   }
