@@ -14,11 +14,13 @@ const default_words = 1 << 16
 // Old space is twice as large, and has to be a Capacity.
 const max_words = 1 << 31
 
-// A small heap is timed over and over, until this many words have been collected.
+// A heap is timed over and over, until there have been this many words or this many rounds.
 const total_words = 1 << 23
+const max_rounds = 128
 
-// The clock counts whole microseconds, so a shorter time could be off by more than a twentieth.
-type Timing = Duration where it >= 20us
+// The clock counts whole microseconds, so a shorter time could be off by more than a fiftieth.
+type Timing = Duration where it >= 50us
+type TooQuick {}
 
 fn nanoseconds_each(time: Timing, objects: Int) -> F64 { time.float_seconds() * 1e9 / F64(objects) }
 
@@ -71,22 +73,51 @@ fn build(edit heap: Heap, shape: Shape) -> Object {
   }
 }
 
-// Builds a shape in a new heap, and times the two collections that copy it and the one that
+// Builds a shape in some new heaps, and times the two collections that copy it and the one that
 // promotes it. Each of `best` is the fewest nanoseconds for each object so far.
-fn measure(shape: Shape, config: Config, edit best: [F64; 3]) {
-  var heap = Heap.new(config)
+fn measure(shape: Shape, config: Config, heap_count: Size, edit best: [F64; 3]) {
+  var heaps = List.filled_by(heap_count, _ => Heap.new(config))
 
-  // The first time only touches the heap's young pages.
+  // The first time only touches the heaps' young pages.
   for is_timed in [false, true] {
-    root = build(edit heap, shape)
-    heap.set_root(0, :object(root))
+    for edit heap in heaps {
+      root = build(edit heap, shape)
+      heap.set_root(0, :object(root))
+    }
+
     for edit nanoseconds in best {
+      var objects = 0
       start = Clock.monotonic()
-      stats = heap.collect()
-      time = Clock.monotonic() - start
+      for edit heap in heaps { objects += heap.collect().objects_copied }
+      time = Timing.of(Clock.monotonic() - start) else fail TooQuick {}
       if is_timed {
-        nanoseconds = min(nanoseconds, nanoseconds_each(time, stats.objects_copied))
+        nanoseconds = min(nanoseconds, nanoseconds_each(time, objects))
       }
+    }
+  }
+}
+
+// Returns the best times for each way of copying. They take turns, so that a busy machine slows
+// both.
+fn compare(shape: Shape, words: Int, heap_count: Size) -> [[F64; 3]; 2] {
+  var best = [[F64.infinity(); 3]; 2]
+  for _ in 0..min(total_words.ceil_div(words), max_rounds) {
+    for copying in Copying.all {
+      config = Config { young_words: words, old_words: 2 * words, copying }
+      measure(shape, config, heap_count, edit best[Int(copying)])
+    }
+  }
+
+  best
+}
+
+// One small heap is collected too quickly to time, so this times as many together as it takes.
+fn best_times(shape: Shape, words: Int) -> [[F64; 3]; 2] {
+  var heap_count = 1
+  loop {
+    return compare(shape, words, heap_count) catch TooQuick(_) {
+      heap_count *= 2
+      continue
     }
   }
 }
@@ -96,22 +127,16 @@ fn main() -> u8 {
     [] => default_words
     [argument] if argument.to_int() is some(n) and object_words <= n <= max_words => n
     else => {
-      Log.line("usage: bench [YOUNG_WORDS]")
+      Log.line(
+        "usage: bench [YOUNG_WORDS], where YOUNG_WORDS is from {object_words} to {max_words}"
+      )
       return 2
     }
   }
 
   Console.print("ns for each object             copy 1  copy 2 promote")
   for shape in Shape.all {
-    // The two ways take turns, so that a busy machine slows both.
-    var best = [[F64.infinity(); 3]; 2]
-    for _ in 0..total_words.ceil_div(words) {
-      for copying in Copying.all {
-        config = Config { young_words: words, old_words: 2 * words, copying }
-        measure(shape, config, edit best[Int(copying)])
-      }
-    }
-
+    best = best_times(shape, words)
     for copying in Copying.all {
       columns = best[Int(copying)].map(time => time.to_fixed(1).pad_start(8)).join("")
       Console.print("{shape.name.pad_end(16)}{copying.name.pad_end(13)}{columns}")

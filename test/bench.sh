@@ -15,3 +15,10 @@ for words in 4 64 256 400 4096 ""; do
     exit 1
   fi
 done
+
+status=0
+"$scratch/bench" 3 > "$scratch/figures" 2> "$scratch/refusal" || status=$?
+if [ "$status" -ne 2 ] || [ -s "$scratch/figures" ] || ! grep -q 'from 4 to' "$scratch/refusal"; then
+  echo "3 words should be refused, with the smallest size and an exit code of 2"
+  exit 1
+fi
