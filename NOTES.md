@@ -1,7 +1,7 @@
 # Notes
 
 ## Open questions about the spec
-- What should lowering the age limit do to an object that's already older than the new one? The ticket doesn't say, and the spec says that an age never exceeds its limit. So `set_age_limit` brings that age down to the limit, in old space too, and raising the limit again doesn't restore it. Keeping the true age would mean giving up rule 2.
+None.
 
 ## Rules that must always hold
 1. A header reads back with the tag, size and age that it was packed with.
@@ -27,7 +27,7 @@
 - The young generation is two equal halves. A collection copies the survivors into the idle half, and the rest of that half is the next nursery.
 - An object grows one older with each collection that it survives while young, up to the limit. The collection that brings it to the limit, or finds it there, promotes it, so a limit of 1 promotes it the first time that it survives.
 - The age limit can be set to 1, 2 or 3 at any time, and is the only part of the configuration that changes. Setting it isn't a collection: it promotes nothing, and leaves the totals and what `follow` gives as they were.
-- Lowering the limit caps every object's age at the new one. Raising it changes no age, and setting the one that the heap has changes nothing.
+- Lowering the limit caps every object's age at the new one, in old space too. Raising it changes no age, and setting the one that the heap has changes nothing.
 - When old space runs out, only the promotion that didn't fit is undone. Earlier ones stand, and a smaller object may still be promoted later in the same collection.
 - Using an `Object` only with its own heap is the caller's job.
 - A minor collection treats every old object as live, so a dead one keeps what it points to alive until a full collection.
@@ -44,5 +44,5 @@
 - The statistics count a word as 8 bytes and include headers. What's copied includes what's promoted, and leaves out the part of a copy that was undone.
 - A field or a root holds nil, an object, or a number from -2^61 to 2^61 - 1. A tag has 8 bits, and a size 32.
 - An object starts in the nursery however large it is, so one that needs more than `young_words` is refused.
-- Each capacity is at most 2^32 words. `Heap.new` takes all the memory at once, including what a full collection needs, and the program ends if the machine can't give that.
+- Each capacity is at most 2^32 words. `Heap.new` asks for all the memory at once, including what a full collection needs. The system may supply it only when it's first written, so a heap that's too large for the machine may end the program then, even in a collection.
 - `Word.unpack` takes any 64 bits. It ignores bits 42 to 61 of a header, which a heap never sets.
