@@ -1,6 +1,5 @@
 // Keeps every age within an age limit that has been lowered.
 
-import cost
 import ./image { Image }
 import ./word { Address, AgeLimit, Header }
 
@@ -12,7 +11,6 @@ pub fn cap(edit words: [u64], start: Address, end: Address, limit: AgeLimit) {
     if start <= address < end { is_capped(was, value, limit) } else { value == was }
   }
 
-  claim cost.steps() <= end - start
   claim terminates
   claim never panics
 

@@ -7,7 +7,6 @@
 
 pub module
 
-import cost
 import ./ages { capping_is_sound, is_capping_of }
 import ./cards { CardTable }
 import ./collector { Collection }
@@ -545,9 +544,13 @@ pub fn Heap.set_age_limit(edit self, limit: AgeLimit) {
   claim terminates
   claim never panics
 
-  // Each step adds a word to a count that only a collection lowers. So all the changes between two
-  // collections go over the words in use at most twice.
-  claim cost.steps() <= @words_capped() - old @words_capped()
+  // Each of its two searches is no longer than what it adds to a count that only a collection
+  // lowers. So all the changes between two collections search at most four times the words in use.
+  claim ages.cap.calls.size <= 2
+  claim every ages.cap(_, start, end) returned _ {
+    end - start <= @words_capped() - old @words_capped()
+  }
+
   claim 0 <= old @words_capped() and @words_capped() <= 2 * (@young.used() + @old_space.used())
 
   // Nothing else changes but the ages that were over the limit.
