@@ -384,6 +384,8 @@ pub fn Heap.allocate_collecting(edit self, tag: u8, size: u32) -> Object fails P
   for round in 0..@config.age_limit {
     invariant @totals.has_run_rounds(old @totals, round)
     invariant @is_as_collections_left(old self)
+
+    // A round has only run if the object didn't fit, but could.
     invariant if round == 0 {
       identical(self, old self)
     } else {
