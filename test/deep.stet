@@ -2,8 +2,9 @@
 // the rest are one list. A marker that recursed, or that went over the heap again for each link,
 // would fail on one of the list's orders.
 
-import promoter { Config, Copying, Heap, Object, Stats, Value }
+import promoter { Config, Copying, Heap, Stats, Value }
 import random
+import ../tests/helpers { in_root, object_in }
 
 type Order = up | down | shuffled
 
@@ -11,11 +12,6 @@ const cells = 2_000_000
 const live_cells = cells / 2
 const cell_words = 2
 const old_words = cells * cell_words
-
-fn object_in(value: Value) -> Object {
-  :object(object) = value else panic("the value should be an object")
-  object
-}
 
 // The list, as positions among the live cells.
 fn positions(order: Order) -> List<Int> {
@@ -43,7 +39,7 @@ fn build(copying: Copying, list: [Int]) -> Heap {
 
   var head = Value.nil
   for position in reverse list {
-    cell = object_in(heap.root(2 * position + 1))
+    cell = in_root(heap, 2 * position + 1)
     heap.set_field(cell, 0, head)
     head = :object(cell)
   }

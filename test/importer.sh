@@ -11,7 +11,7 @@ stet new "$scratch/importer" tool empty > /dev/null
 cd "$scratch/importer"
 stet add "$package" scope/promoter > /dev/null
 
-for file in "$package"/tests/*.tests "$package"/demo/*; do
+for file in "$package"/tests/* "$package"/demo/*; do
   sed 's|^import promoter|import scope/promoter|' "$file" > "src/${file##*/}"
 done
 

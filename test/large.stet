@@ -1,16 +1,12 @@
 // Collects a heap that's far larger than the other tests', with an object of a million fields and a
 // list of a million cells. Old space has room for the large object and half of the cells.
 
-import promoter { Config, Copying, Heap, Object, Value }
+import promoter { Config, Copying, Heap }
+import ../tests/helpers { in_root, object_in }
 
 const count = 1_000_000
 const array_words = count + 1
 const cell_words = 3
-
-fn object_in(value: Value) -> Object {
-  :object(object) = value else panic("the value should be an object")
-  object
-}
 
 // Root 0 is an array of the cells. Each holds its own index, and points to the one before it.
 fn build(edit heap: Heap) {
@@ -25,7 +21,7 @@ fn build(edit heap: Heap) {
 }
 
 fn check_list(heap: Heap) {
-  array = object_in(heap.root(0))
+  array = in_root(heap, 0)
   var next = heap.field(array, count - 1)
   for index in reverse 0..count {
     cell = object_in(next)

@@ -1,7 +1,8 @@
 // Pushes two million cells through a short queue. Most of them are promoted before they die, so
 // this runs out of memory unless old space is reclaimed.
 
-import promoter { Config, Copying, Heap, Object, Value }
+import promoter { Config, Copying, Heap }
+import ../tests/helpers { in_root }
 
 const count = 2_000_000
 const kept = 1_000
@@ -10,11 +11,6 @@ const head_root = 0
 const tail_root = 1
 const next_field = 0
 const number_field = 1
-
-fn object_in(value: Value) -> Object {
-  :object(object) = value else panic("the value should be an object")
-  object
-}
 
 fn push(edit heap: Heap, number: Int) {
   cell = heap.allocate_collecting(0, 3)
@@ -30,7 +26,7 @@ fn push(edit heap: Heap, number: Int) {
 
 // Drops the head, and checks that it had this number.
 fn pop(edit heap: Heap, number: Int) {
-  head = object_in(heap.root(head_root))
+  head = in_root(heap, head_root)
   if heap.field(head, number_field) != :number(number) { panic("cell {number} has changed") }
   heap.set_root(head_root, heap.field(head, next_field))
 }

@@ -1,15 +1,11 @@
 // Changes the age limit millions of times between a few collections. It would take minutes if each
 // lowering went over the young words in use.
 
-import promoter { Config, Copying, Heap, Object, Value }
+import promoter { Config, Copying, Heap }
+import ../tests/helpers { object_in }
 
 const young_words = 262_144
 const cells = 100_000
-
-fn object_in(value: Value) -> Object {
-  :object(object) = value else panic("the value should be an object")
-  object
-}
 
 fn check_time(start: MonotonicTime) {
   if Clock.monotonic() - start > 5s { panic("changing the limit took too long") }

@@ -1,16 +1,12 @@
 // Changes the age limit before each of many minor collections, as a policy would, beside an old
 // space that holds two million cells. It would take minutes if each lowering went over them all.
 
-import promoter { Config, Copying, Heap, Object, Value }
+import promoter { Config, Copying, Heap }
+import ../tests/helpers { object_in }
 
 const cells = 2_000_000
 const changes = 30_000
 const young_words = 4_096
-
-fn object_in(value: Value) -> Object {
-  :object(object) = value else panic("the value should be an object")
-  object
-}
 
 // Adds a cell to the list in root 0.
 fn push(edit heap: Heap) {

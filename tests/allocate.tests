@@ -1,7 +1,7 @@
 // The allocation that collects. test/queue.stet runs it for two million cells.
 
 import promoter { AgeLimit, Config, Copying, Header, Heap }
-import ./helpers { build_in_root, object_in }
+import ./helpers { build_in_root, in_root }
 
 fn small_heap(age_limit: AgeLimit = 2) -> Heap {
   Heap.new(Config { young_words: 8, old_words: 8, age_limit, copying: each(Copying.all) })
@@ -60,7 +60,7 @@ test "an Object can be followed if the allocation ran just one minor collection"
   _ = heap.allocate_collecting(0, 3)
   expect collections(heap) == (1, 0)
 
-  survivor = object_in(heap.root(0))
+  survivor = in_root(heap, 0)
   expect heap.follow(a) == survivor and heap.follow(b) is none
   expect heap.place_of(survivor) == :survivor_space and heap.header(survivor).age == 1
 }
@@ -72,7 +72,7 @@ test "only an old Object can be followed if the allocation ended with a full col
     expect heap.collect().objects_promoted == 1
   }
 
-  (c, d) = (object_in(heap.root(0)), object_in(heap.root(1)))
+  (c, d) = (in_root(heap, 0), in_root(heap, 1))
   heap.set_root(0, :nil)
   e = build_in_root(edit heap, 2, [:nil, :nil, :nil])
   _ = heap.allocate(0, 3)
@@ -80,7 +80,7 @@ test "only an old Object can be followed if the allocation ended with a full col
   _ = heap.allocate_collecting(0, 3)
   expect collections(heap) == (4, 1)
 
-  moved = object_in(heap.root(1))
+  moved = in_root(heap, 1)
   expect heap.follow(c) is none and heap.follow(d) == moved
   expect moved.address == heap.words.size - heap.config.old_words
   expect heap.follow(e) fails :stale_object

@@ -1,7 +1,7 @@
 // Copying the young objects.
 
 import promoter { Config, Header, Heap, Stats }
-import ./helpers { build, build_in_root, object_in }
+import ./helpers { build, build_in_root, in_root }
 
 fn small_heap() -> Heap { Heap.new(Config { young_words: 12, old_words: 12 }) }
 
@@ -13,7 +13,7 @@ test "a live object is copied to the survivor space, and a dead one isn't" {
   expect heap.place_of(live) == :nursery
 
   expect heap.collect() == Stats { collections: 1, objects_copied: 1, bytes_copied: 24 }
-  moved = object_in(heap.root(0))
+  moved = in_root(heap, 0)
   expect heap.place_of(moved) == :survivor_space
   expect heap.header(moved) == Header { tag: 2, size: 2, age: 1 }
   expect heap.field(moved, 0) == :number(2)
@@ -24,7 +24,7 @@ test "follow gives the same answers until the next collection, whatever else is 
   var heap = small_heap()
   (live, dead) = (build_in_root(edit heap, 0, [:nil]), build(edit heap, 1, []))
   _ = heap.collect()
-  moved = object_in(heap.root(0))
+  moved = in_root(heap, 0)
 
   newer = build_in_root(edit heap, 0, [:object(moved); 9])
   heap.set_field(moved, 0, :object(newer))
@@ -39,8 +39,8 @@ test "an object that's shared, or in a cycle, is copied once" {
   heap.set_field(inner, 0, :object(outer))
 
   expect heap.collect().objects_copied == 2
-  expect heap.field(object_in(heap.root(0)), 0) == heap.root(1)
-  expect heap.field(object_in(heap.root(1)), each(0, 1)) == heap.root(0)
+  expect heap.field(in_root(heap, 0), 0) == heap.root(1)
+  expect heap.field(in_root(heap, 1), each(0, 1)) == heap.root(0)
 }
 
 test "a number that equals an object's address isn't a pointer" {
@@ -58,7 +58,7 @@ test "an Object from before a collection is refused, even when its address is us
   expect heap.header(object) fails :stale_object
 
   _ = heap.collect()
-  expect object_in(heap.root(0)).address == object.address
+  expect in_root(heap, 0).address == object.address
   expect heap.set_root(1, :object(object)) fails :stale_object
   expect heap.follow(object) fails :stale_object
 }

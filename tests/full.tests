@@ -1,17 +1,13 @@
 // The full collection. Each test runs with both ways of copying.
 
-import promoter {
-  AgeLimit, Capacity, Config, Copying, FailedPromotion, Header, Heap, Object, Place, Stats,
-}
-import ./helpers { build, build_in_root, object_in }
+import promoter { AgeLimit, Capacity, Config, Copying, FailedPromotion, Header, Heap, Place, Stats }
+import ./helpers { build, build_in_root, in_root, object_in }
 
 fn new_heap(young_words: Capacity, old_words: Capacity, age_limit: AgeLimit) -> Heap {
   Heap.new(Config { young_words, old_words, age_limit, copying: each(Copying.all) })
 }
 
 fn old_start(heap: Heap) -> Int { heap.words.size - heap.config.old_words }
-
-fn in_root(heap: Heap, root: Int) -> Object { object_in(heap.root(root)) }
 
 // Puts a new object in a root, and collects until it's due for promotion.
 fn build_old(edit heap: Heap, root: Int, size: Size) {

@@ -1,9 +1,4 @@
-import promoter { Heap, Object, Value }
-
-pub fn object_in(value: Value) -> Object {
-  :object(object) = value else panic("the value should be an object")
-  object
-}
+// The helpers that only tests use. `import ./helpers` gives these and those of helpers.stet.
 
 // Makes an object with these fields.
 pub fn build(edit heap: Heap, tag: u8, fields: [Value]) -> Object {

@@ -1,7 +1,7 @@
 // Telling whether two references lead to the same object.
 
 import promoter { Config, Heap, Object }
-import ./helpers { build_in_root, object_in }
+import ./helpers { build_in_root, in_root }
 
 test "two references are equal just when they lead to the same object" {
   var heap = Heap.new(Config { young_words: 8, old_words: 8, age_limit: 2 })
@@ -12,7 +12,7 @@ test "two references are equal just when they lead to the same object" {
   // They're in the nursery, then in the survivor space, and then in old space.
   for _ in 0..3 {
     expect heap.root(0) == heap.root(1) and heap.root(0) != heap.root(2) and heap.root(3) == :nil
-    expect Set<Object>.of([0, 1, 2].map(root => object_in(heap.root(root)))).size == 2
+    expect Set<Object>.of([0, 1, 2].map(root => in_root(heap, root))).size == 2
     _ = heap.collect()
   }
 }

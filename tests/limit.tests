@@ -1,7 +1,7 @@
 // Changing the age limit of a running heap. Each test runs with both ways of copying.
 
 import promoter { AgeLimit, Capacity, Config, Copying, FailedPromotion, Header, Heap, Place }
-import ./helpers { build, build_in_root, object_in }
+import ./helpers { build, build_in_root, in_root }
 
 fn new_heap(age_limit: AgeLimit, young_words: Capacity = 64, old_words: Capacity = 16) -> Heap {
   Heap.new(Config { young_words, old_words, age_limit, copying: each(Copying.all) })
@@ -9,7 +9,7 @@ fn new_heap(age_limit: AgeLimit, young_words: Capacity = 64, old_words: Capacity
 
 // The place and age of the object in a root.
 fn state_of(heap: Heap, root: Int) -> (Place, Int) {
-  object = object_in(heap.root(root))
+  object = in_root(heap, root)
   (heap.place_of(object), heap.header(object).age)
 }
 
@@ -71,7 +71,7 @@ test "setting the limit isn't a collection" {
   heap.set_age_limit(each(3, 1))
   expect heap.totals.collections == 1
   expect heap.header(c) == Header { tag: 7, size: 0, age: 0 }
-  expect heap.follow(a) == object_in(heap.root(0)) and state_of(heap, 0) == (:survivor_space, 1)
+  expect heap.follow(a) == in_root(heap, 0) and state_of(heap, 0) == (:survivor_space, 1)
   expect heap.follow(b) is none
   expect heap.header(a) fails :stale_object
 
@@ -118,9 +118,7 @@ test "lowering the limit caps each age that's over it, and raising it doesn't re
   for next in [limit, 3] {
     heap.set_age_limit(next)
     expect List.filled_by(5, root => state_of(heap, root).1) == [limit, limit, limit, 1, 0]
-    for root in 0..5 {
-      expect heap.field(object_in(heap.root(root)), 0) == :number(3)
-    }
+    for root in 0..5 { expect heap.field(in_root(heap, root), 0) == :number(3) }
   }
 }
 
@@ -159,10 +157,10 @@ test "an Object from before a full collection can still be followed" {
   var heap = new_heap(3)
   for root in 0..2 { _ = build_in_root(edit heap, root, []) }
   for _ in 0..3 { _ = heap.collect() }
-  (dead, moved) = (object_in(heap.root(0)), object_in(heap.root(1)))
+  (dead, moved) = (in_root(heap, 0), in_root(heap, 1))
   heap.set_root(0, :nil)
   _ = heap.collect_full()
 
   heap.set_age_limit(1)
-  expect heap.follow(dead) is none and heap.follow(moved) == object_in(heap.root(1))
+  expect heap.follow(dead) is none and heap.follow(moved) == in_root(heap, 1)
 }

@@ -1,7 +1,7 @@
 // Building object graphs, and reading them back.
 
 import promoter { Config, Header, Heap, Number }
-import ./helpers { build_in_root, object_in }
+import ./helpers { build_in_root, in_root }
 
 fn small_heap() -> Heap { Heap.new(Config { young_words: 8, old_words: 8, roots: 2 }) }
 
@@ -31,7 +31,7 @@ test "any number stays as it was stored, through each space" (number: Number) {
 
   for _ in 0..=heap.config.age_limit {
     expect heap.root(1) == :number(number)
-    expect heap.field(object_in(heap.root(0)), 0) == :number(number)
+    expect heap.field(in_root(heap, 0), 0) == :number(number)
     _ = heap.collect()
   }
 }

@@ -1,7 +1,7 @@
 // Promoting objects, and undoing that when old space runs out.
 
 import promoter { AgeLimit, Capacity, Config, FailedPromotion, Heap, Stats }
-import ./helpers { build, build_in_root, object_in }
+import ./helpers { build, build_in_root, in_root, object_in }
 
 fn heap_with(old_words: Capacity, age_limit: AgeLimit) -> Heap {
   Heap.new(Config { young_words: 32, old_words, age_limit })
@@ -14,11 +14,11 @@ test "an object is promoted by the collection that brings it to the age limit" {
 
   for age in 1..=age_limit {
     expect heap.collect().objects_promoted == Int(age == age_limit)
-    expect heap.header(object_in(heap.root(0))).age == age
+    expect heap.header(in_root(heap, 0)).age == age
   }
 
   // From then on it stays where it is, and gets no older.
-  object = object_in(heap.root(0))
+  object = in_root(heap, 0)
   expect heap.collect() == Stats { collections: 1 }
   expect heap.root(0) == :object(object) and heap.follow(object) == object
   expect heap.place_of(object) == :old_space and heap.header(object).age == age_limit
@@ -50,7 +50,7 @@ test "old space runs out partway through a collection, and a smaller object stil
     [first, second, third].map(object => heap.place_of(heap.follow(object) else panic("it's live")))
   expect places == [:old_space, :survivor_space, :old_space]
   expect heap.words_in(:old_space) == 5 and heap.words_in(:survivor_space) == 3
-  expect heap.field(object_in(heap.root(1)), 1) == :number(4)
+  expect heap.field(in_root(heap, 1), 1) == :number(4)
 }
 
 test "an undone object stays a survivor with its age capped, and leaves no trace in old space" {
@@ -60,7 +60,7 @@ test "an undone object stays a survivor with its age capped, and leaves no trace
 
   for collections in 1..=6 {
     _ = heap.collect()
-    object = object_in(heap.root(0))
+    object = in_root(heap, 0)
     expect heap.place_of(object) == :survivor_space
     expect heap.header(object).age == min(collections, age_limit)
     expect heap.words_in(:old_space) == 0
@@ -76,7 +76,7 @@ test "an old object keeps a young one alive for as long as it points to it" {
   var heap = heap_with(2, 1)
   _ = build_in_root(edit heap, 0, [:nil])
   _ = heap.collect()
-  parent = object_in(heap.root(0))
+  parent = in_root(heap, 0)
   heap.set_field(parent, 0, :object(build(edit heap, 9, [])))
 
   for _ in 0..3 {
@@ -92,11 +92,11 @@ test "an object that's promoted before its child keeps that child alive" {
   var heap = heap_with(8, 3)
   _ = build_in_root(edit heap, 0, [:nil])
   for _ in 0..2 { _ = heap.collect() }
-  heap.set_field(object_in(heap.root(0)), 0, :object(build(edit heap, 9, [])))
+  heap.set_field(in_root(heap, 0), 0, :object(build(edit heap, 9, [])))
 
   for age in 1..=3 {
     _ = heap.collect()
-    child = object_in(heap.field(object_in(heap.root(0)), 0))
+    child = object_in(heap.field(in_root(heap, 0), 0))
     expect heap.header(child).tag == 9 and heap.header(child).age == age
   }
 }

@@ -1,7 +1,7 @@
 // Objects that a heap has to refuse: its own that have moved, and those of another heap.
 
 import promoter { Capacity, Config, Copying, Heap, Object, Problem }
-import ./helpers { build_in_root, object_in }
+import ./helpers { build_in_root, in_root }
 
 // The roots are at 1 and 2, the young halves start at 3 and 11, and old space is from 19 to 27.
 fn small_heap() -> Heap { Heap.new(Config { young_words: 8, old_words: 8, roots: 2 }) }
@@ -29,7 +29,7 @@ test "every call refuses an object that has moved, and changes nothing" {
   object = build_in_root(edit heap, 0, [:nil])
   for _ in 0..each(1, 2) { _ = heap.collect() }
 
-  (holder, before) = (object_in(heap.root(0)), copy heap.words)
+  (holder, before) = (in_root(heap, 0), copy heap.words)
   expect problems_with(edit heap, object, holder) == [Problem.stale_object; 6]
   expect heap.words == before
 }
@@ -88,13 +88,13 @@ test "follow refuses another heap's object unless the emptied half had one at th
   live = build_in_root(edit heap, 0, [:number(1), :nil])
   dead = heap.allocate(0, 0)
   _ = heap.collect()
-  expect (live.address, dead.address, object_in(heap.root(0)).address) == (3, 6, 11)
+  expect (live.address, dead.address, in_root(heap, 0).address) == (3, 6, 11)
 
   // This includes the header of the copy, and addresses past the end of the heap.
   for address in 1..40 {
     stranger = stranger_at(address)
     match address {
-      3 => expect heap.follow(stranger) == object_in(heap.root(0))
+      3 => expect heap.follow(stranger) == in_root(heap, 0)
       6 => expect heap.follow(stranger) is none
       else => expect heap.follow(stranger) fails :no_such_object
     }
