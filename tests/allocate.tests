@@ -1,14 +1,10 @@
 // The allocation that collects. test/queue.stet runs it for two million cells.
 
-import promoter { AgeLimit, Config, Copying, Header, Heap }
-import ./helpers { build_in_root, in_root }
+import promoter { Header, Heap }
+import ./helpers { build_in_root, in_root, new_heap }
 
-fn small_heap(age_limit: AgeLimit = 2) -> Heap {
-  Heap.new(Config { young_words: 8, old_words: 8, age_limit, copying: each(Copying.all) })
-}
-
-// Puts a new object of four words in a root.
-fn keep(edit heap: Heap, root: Int) {
+// Puts a new object of four words in a root, and collects first if it must.
+fn keep_collecting(edit heap: Heap, root: Int) {
   object = heap.allocate_collecting(0, 3)
   heap.set_root(root, :object(object))
 }
@@ -16,7 +12,7 @@ fn keep(edit heap: Heap, root: Int) {
 fn collections(heap: Heap) -> (Int, Int) { (heap.totals.collections, heap.totals.full_collections) }
 
 test "an object that fits, or never could, is answered with no collection" {
-  var heap = small_heap()
+  var heap = new_heap(young_words: 8, old_words: 8, age_limit: 2)
   first = heap.allocate_collecting(7, 3)
   _ = heap.allocate_collecting(0, 3)
   before = copy heap.words
@@ -27,25 +23,25 @@ test "an object that fits, or never could, is answered with no collection" {
 }
 
 test "a heap runs out of memory, and recovers when a root is cleared" {
-  var heap = small_heap()
-  for root in 0..4 { keep(edit heap, root) }
+  var heap = new_heap(young_words: 8, old_words: 8, age_limit: 2)
+  for root in 0..4 { keep_collecting(edit heap, root) }
   expect collections(heap) == (2, 0)
 
-  expect keep(edit heap, 4) fails :nursery_full
+  expect keep_collecting(edit heap, 4) fails :nursery_full
   expect collections(heap) == (5, 1) and heap.totals.promotions_undone() == 4
 
   expect heap.allocate_collecting(0, 8) fails :object_too_large
   expect collections(heap) == (5, 1)
 
   heap.set_root(0, :nil)
-  keep(edit heap, 4)
+  keep_collecting(edit heap, 4)
   expect collections(heap) == (7, 2)
   expect (heap.totals.bytes_reclaimed, heap.totals.bytes_moved) == (32, 32)
 }
 
 test "a promotion undone for either reason brings a full collection, even if the object now fits" {
-  var heap = Heap.new(Config { young_words: 8, old_words: each(3, 4), age_limit: 1 })
-  for root in 0..2 { keep(edit heap, root) }
+  var heap = new_heap(young_words: 8, old_words: each(3, 4), age_limit: 1)
+  for root in 0..2 { keep_collecting(edit heap, root) }
   if heap.config.old_words == 3 { heap.set_root(1, :nil) }
 
   _ = heap.allocate_collecting(0, 3)
@@ -53,7 +49,7 @@ test "a promotion undone for either reason brings a full collection, even if the
 }
 
 test "an Object can be followed if the allocation ran just one minor collection" {
-  var heap = small_heap()
+  var heap = new_heap(young_words: 8, old_words: 8, age_limit: 2)
   a = build_in_root(edit heap, 0, [:nil, :nil, :nil])
   b = heap.allocate(0, 3)
 
@@ -66,9 +62,9 @@ test "an Object can be followed if the allocation ran just one minor collection"
 }
 
 test "only an old Object can be followed if the allocation ended with a full collection" {
-  var heap = small_heap(1)
+  var heap = new_heap(young_words: 8, old_words: 8, age_limit: 1)
   for root in 0..2 {
-    keep(edit heap, root)
+    keep_collecting(edit heap, root)
     expect heap.collect().objects_promoted == 1
   }
 

@@ -1,12 +1,10 @@
 // Copying the young objects.
 
 import promoter { Config, Header, Heap, Stats }
-import ./helpers { build, build_in_root, in_root }
-
-fn small_heap() -> Heap { Heap.new(Config { young_words: 12, old_words: 12 }) }
+import ./helpers { build, build_in_root, in_root, new_heap }
 
 test "a live object is copied to the survivor space, and a dead one isn't" {
-  var heap = small_heap()
+  var heap = new_heap(young_words: 12, old_words: 12)
   dead = build(edit heap, 1, [:number(1)])
   live = build(edit heap, 2, [:number(2), :nil])
   heap.set_root(0, :object(live))
@@ -21,7 +19,8 @@ test "a live object is copied to the survivor space, and a dead one isn't" {
 }
 
 test "follow gives the same answers until the next collection, whatever else is called" {
-  var heap = small_heap()
+  var heap = new_heap(young_words: 12, old_words: 12)
+  config = heap.config
   (live, dead) = (build_in_root(edit heap, 0, [:nil]), build(edit heap, 1, []))
   _ = heap.collect()
   moved = in_root(heap, 0)
@@ -29,11 +28,11 @@ test "follow gives the same answers until the next collection, whatever else is 
   newer = build_in_root(edit heap, 0, [:object(moved); 9])
   heap.set_field(moved, 0, :object(newer))
   expect heap.follow(live) == moved and heap.follow(dead) is none
-  expect heap.config == small_heap().config
+  expect heap.config == config
 }
 
 test "an object that's shared, or in a cycle, is copied once" {
-  var heap = small_heap()
+  var heap = new_heap(young_words: 12, old_words: 12)
   inner = build_in_root(edit heap, 0, [:nil])
   outer = build_in_root(edit heap, 1, [:object(inner), :object(inner)])
   heap.set_field(inner, 0, :object(outer))
@@ -44,7 +43,7 @@ test "an object that's shared, or in a cycle, is copied once" {
 }
 
 test "a number that equals an object's address isn't a pointer" {
-  var heap = small_heap()
+  var heap = new_heap(young_words: 12, old_words: 12)
   dead = build(edit heap, 0, [])
   heap.set_root(0, :number(dead.address))
   expect heap.collect().objects_copied == 0
@@ -52,7 +51,7 @@ test "a number that equals an object's address isn't a pointer" {
 }
 
 test "an Object from before a collection is refused, even when its address is used again" {
-  var heap = small_heap()
+  var heap = new_heap(young_words: 12, old_words: 12)
   object = build_in_root(edit heap, 0, [])
   _ = heap.collect()
   expect heap.header(object) fails :stale_object
@@ -64,7 +63,7 @@ test "an Object from before a collection is refused, even when its address is us
 }
 
 test "a full nursery can all survive, and its words are reused once it's dead" {
-  var heap = small_heap()
+  var heap = new_heap(young_words: 12, old_words: 12)
   _ = build_in_root(edit heap, 0, [:number(9); 11])
   expect heap.collect().bytes_copied == 96
   expect heap.allocate(0, 0) fails :nursery_full
@@ -76,11 +75,11 @@ test "a full nursery can all survive, and its words are reused once it's dead" {
 }
 
 test "a heap with no words can be collected" {
-  var heap = Heap.new(Config { young_words: 0, old_words: 0, roots: 0 })
+  var heap = new_heap(young_words: 0, old_words: 0, roots: 0)
   expect heap.collect() == Stats { collections: 1 }
 }
 
 test "unless it's told otherwise, a heap copies in bulk" {
-  expect small_heap().config
+  expect Heap.new(Config { young_words: 12, old_words: 12 }).config
     == Config { young_words: 12, old_words: 12, age_limit: 3, roots: 16, copying: :bulk }
 }

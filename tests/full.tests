@@ -1,11 +1,7 @@
-// The full collection. Each test runs with both ways of copying.
+// The full collection.
 
-import promoter { AgeLimit, Capacity, Config, Copying, FailedPromotion, Header, Heap, Place, Stats }
-import ./helpers { build, build_in_root, in_root, object_in }
-
-fn new_heap(young_words: Capacity, old_words: Capacity, age_limit: AgeLimit) -> Heap {
-  Heap.new(Config { young_words, old_words, age_limit, copying: each(Copying.all) })
-}
+import promoter { FailedPromotion, Header, Heap, Place, Stats }
+import ./helpers { build, build_in_root, in_root, new_heap, object_in }
 
 fn old_start(heap: Heap) -> Int { heap.words.size - heap.config.old_words }
 
@@ -18,7 +14,7 @@ fn build_old(edit heap: Heap, root: Int, size: Size) {
 // A, B and C are in old space, in that order, and in roots 0, 1 and 2. A points to C, which
 // holds 7.
 fn heap_with_three_old_objects() -> Heap {
-  var heap = new_heap(64, 16, 1)
+  var heap = new_heap(age_limit: 1)
   for root in 0..3 { build_old(edit heap, root, root + 1) }
   heap.set_field(in_root(heap, 0), 0, heap.root(2))
   heap.set_field(in_root(heap, 2), 0, :number(7))
@@ -103,7 +99,7 @@ test "follow takes an old Object that was still good, however many minor collect
 
 // An old object and a new one point at each other. Root 0 is nil, and root 1 holds the new one.
 fn heap_with_cycle() -> Heap {
-  var heap = new_heap(64, 16, 2)
+  var heap = new_heap(age_limit: 2)
   build_old(edit heap, 0, 1)
   young = build_in_root(edit heap, 1, [heap.root(0)])
   heap.set_field(in_root(heap, 0), 0, :object(young))
@@ -134,7 +130,7 @@ test "a root that holds the young object of a cycle keeps the old one too" {
 }
 
 test "the room that's reclaimed is used at once" {
-  var heap = new_heap(64, 4, 1)
+  var heap = new_heap(old_words: 4, age_limit: 1)
   build_old(edit heap, 0, 3)
   build_old(edit heap, 1, 2)
   copied = Stats { collections: 1, full_collections: 1, objects_copied: 1, bytes_copied: 24 }
@@ -154,7 +150,7 @@ test "the room that's reclaimed is used at once" {
 }
 
 test "an old object that has moved to another card still keeps its young one alive" {
-  var heap = new_heap(256, 256, 3)
+  var heap = new_heap(young_words: 256, old_words: 256)
   build_old(edit heap, 0, 200)
   build_old(edit heap, 1, 1)
   heap.set_root(0, :nil)
@@ -173,6 +169,6 @@ test "an old object that has moved to another card still keeps its young one ali
 }
 
 test "a heap with no words can have a full collection" {
-  var heap = Heap.new(Config { young_words: 0, old_words: 0, roots: 0 })
+  var heap = new_heap(young_words: 0, old_words: 0, roots: 0)
   expect heap.collect_full() == Stats { collections: 1, full_collections: 1 }
 }

@@ -1,10 +1,10 @@
 // Telling whether two references lead to the same object.
 
-import promoter { Config, Heap, Object }
-import ./helpers { build_in_root, in_root }
+import promoter { Object }
+import ./helpers { build_in_root, in_root, new_heap }
 
 test "two references are equal just when they lead to the same object" {
-  var heap = Heap.new(Config { young_words: 8, old_words: 8, age_limit: 2 })
+  var heap = new_heap(young_words: 8, old_words: 8, age_limit: 2)
   shared_object = build_in_root(edit heap, 0, [])
   heap.set_root(1, :object(shared_object))
   _ = build_in_root(edit heap, 2, [])

@@ -1,11 +1,7 @@
-// Changing the age limit of a running heap. Each test runs with both ways of copying.
+// Changing the age limit of a running heap.
 
-import promoter { AgeLimit, Capacity, Config, Copying, FailedPromotion, Header, Heap, Place }
-import ./helpers { build, build_in_root, in_root }
-
-fn new_heap(age_limit: AgeLimit, young_words: Capacity = 64, old_words: Capacity = 16) -> Heap {
-  Heap.new(Config { young_words, old_words, age_limit, copying: each(Copying.all) })
-}
+import promoter { Config, FailedPromotion, Header, Heap, Place }
+import ./helpers { build, build_in_root, in_root, new_heap }
 
 // The place and age of the object in a root.
 fn state_of(heap: Heap, root: Int) -> (Place, Int) {
@@ -14,7 +10,7 @@ fn state_of(heap: Heap, root: Int) -> (Place, Int) {
 }
 
 test "raising the limit puts off a promotion" {
-  var heap = new_heap(2)
+  var heap = new_heap(age_limit: 2)
   _ = build_in_root(edit heap, 0, [:nil, :nil])
   _ = heap.collect()
 
@@ -30,7 +26,7 @@ test "raising the limit puts off a promotion" {
 }
 
 test "lowering the limit brings a promotion forward, to the next collection" {
-  var heap = new_heap(3)
+  var heap = new_heap(age_limit: 3)
   _ = build_in_root(edit heap, 0, [:nil])
   _ = heap.collect()
   _ = build_in_root(edit heap, 1, [:nil, :nil])
@@ -44,7 +40,7 @@ test "lowering the limit brings a promotion forward, to the next collection" {
 }
 
 test "an undone object isn't tried again until it reaches a raised limit" {
-  var heap = new_heap(1, old_words: 4)
+  var heap = new_heap(old_words: 4, age_limit: 1)
   _ = build_in_root(edit heap, 0, [:nil, :nil, :nil])
   _ = build_in_root(edit heap, 1, [:nil, :nil])
   expect heap.collect().promotions_undone() == 1
@@ -62,7 +58,7 @@ test "an undone object isn't tried again until it reaches a raised limit" {
 }
 
 test "setting the limit isn't a collection" {
-  var heap = new_heap(2)
+  var heap = new_heap(age_limit: 2)
   a = build_in_root(edit heap, 0, [])
   b = build(edit heap, 0, [])
   _ = heap.collect()
@@ -82,7 +78,7 @@ test "setting the limit isn't a collection" {
 
 test "the allocation that collects runs its rounds by the new limit" {
   (first, limit) = each((1, 3), (3, 1))
-  var heap = new_heap(first, young_words: 8, old_words: 8)
+  var heap = new_heap(young_words: 8, old_words: 8, age_limit: first)
   for root in 0..2 { _ = build_in_root(edit heap, root, [:nil, :nil, :nil]) }
 
   heap.set_age_limit(limit)
@@ -91,7 +87,7 @@ test "the allocation that collects runs its rounds by the new limit" {
 }
 
 test "a full collection promotes by the new limit" {
-  var heap = new_heap(1)
+  var heap = new_heap(age_limit: 1)
   _ = build_in_root(edit heap, 0, [])
   _ = heap.collect()
   heap.set_age_limit(2)
@@ -106,7 +102,7 @@ test "a full collection promotes by the new limit" {
 
 test "lowering the limit caps each age that's over it, and raising it doesn't restore one" {
   // The first is promoted, and the second is undone. The number's low bits look like an age of 3.
-  var heap = new_heap(3, old_words: 2)
+  var heap = new_heap(old_words: 2, age_limit: 3)
   for root in [0, 1, 2, 3, 4] {
     if root > 1 { _ = heap.collect() }
     _ = build_in_root(edit heap, root, [:number(3)])
@@ -123,7 +119,7 @@ test "lowering the limit caps each age that's over it, and raising it doesn't re
 }
 
 test "a survivor that was older than a lowered limit is promoted by the next collection" {
-  var heap = new_heap(3)
+  var heap = new_heap(age_limit: 3)
   _ = build_in_root(edit heap, 0, [])
   for _ in 0..2 { _ = heap.collect() }
 
@@ -135,7 +131,7 @@ test "a survivor that was older than a lowered limit is promoted by the next col
 
 test "lowering the limit again caps what's been promoted since, even if it has been packed" {
   (limit, is_packed) = (each(1, 2), each(false, true))
-  var heap = new_heap(3)
+  var heap = new_heap(age_limit: 3)
   for root in 0..2 {
     heap.set_age_limit(3)
     _ = build_in_root(edit heap, root, [])
@@ -154,7 +150,7 @@ test "lowering the limit again caps what's been promoted since, even if it has b
 }
 
 test "an Object from before a full collection can still be followed" {
-  var heap = new_heap(3)
+  var heap = new_heap(age_limit: 3)
   for root in 0..2 { _ = build_in_root(edit heap, root, []) }
   for _ in 0..3 { _ = heap.collect() }
   (dead, moved) = (in_root(heap, 0), in_root(heap, 1))

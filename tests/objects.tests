@@ -1,9 +1,7 @@
 // Building object graphs, and reading them back.
 
-import promoter { Config, Header, Heap, Number }
-import ./helpers { build_in_root, in_root }
-
-fn small_heap() -> Heap { Heap.new(Config { young_words: 8, old_words: 8, roots: 2 }) }
+import promoter { Header, Number }
+import ./helpers { build_in_root, in_root, small_heap }
 
 test "a new object has its tag and size, an age of 0 and fields that are nil" {
   var heap = small_heap()

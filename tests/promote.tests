@@ -1,15 +1,11 @@
 // Promoting objects, and undoing that when old space runs out.
 
-import promoter { AgeLimit, Capacity, Config, FailedPromotion, Heap, Stats }
-import ./helpers { build, build_in_root, in_root, object_in }
-
-fn heap_with(old_words: Capacity, age_limit: AgeLimit) -> Heap {
-  Heap.new(Config { young_words: 32, old_words, age_limit })
-}
+import promoter { FailedPromotion, Stats }
+import ./helpers { build, build_in_root, in_root, new_heap, object_in }
 
 test "an object is promoted by the collection that brings it to the age limit" {
   age_limit = each(1, 2, 3)
-  var heap = heap_with(8, age_limit)
+  var heap = new_heap(young_words: 32, old_words: 8, age_limit: age_limit)
   _ = build_in_root(edit heap, 0, [:number(4)])
 
   for age in 1..=age_limit {
@@ -26,7 +22,7 @@ test "an object is promoted by the collection that brings it to the age limit" {
 }
 
 test "old space runs out partway through a collection, and a smaller object still fits" {
-  var heap = heap_with(5, 1)
+  var heap = new_heap(young_words: 32, old_words: 5, age_limit: 1)
   first = build_in_root(edit heap, 0, [:number(1), :number(2)])
   second = build_in_root(edit heap, 1, [:number(3), :number(4)])
   third = build_in_root(edit heap, 2, [:number(5)])
@@ -55,7 +51,7 @@ test "old space runs out partway through a collection, and a smaller object stil
 
 test "an undone object stays a survivor with its age capped, and leaves no trace in old space" {
   (old_words, age_limit) = (each(0, 2), each(1, 2, 3))
-  var heap = heap_with(old_words, age_limit)
+  var heap = new_heap(young_words: 32, old_words: old_words, age_limit: age_limit)
   _ = build_in_root(edit heap, 0, [:number(1), :number(2)])
 
   for collections in 1..=6 {
@@ -73,7 +69,7 @@ test "an undone object stays a survivor with its age capped, and leaves no trace
 }
 
 test "an old object keeps a young one alive for as long as it points to it" {
-  var heap = heap_with(2, 1)
+  var heap = new_heap(young_words: 32, old_words: 2, age_limit: 1)
   _ = build_in_root(edit heap, 0, [:nil])
   _ = heap.collect()
   parent = in_root(heap, 0)
@@ -89,7 +85,7 @@ test "an old object keeps a young one alive for as long as it points to it" {
 }
 
 test "an object that's promoted before its child keeps that child alive" {
-  var heap = heap_with(8, 3)
+  var heap = new_heap(young_words: 32, old_words: 8, age_limit: 3)
   _ = build_in_root(edit heap, 0, [:nil])
   for _ in 0..2 { _ = heap.collect() }
   heap.set_field(in_root(heap, 0), 0, :object(build(edit heap, 9, [])))

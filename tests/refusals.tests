@@ -1,10 +1,7 @@
 // Objects that a heap has to refuse: its own that have moved, and those of another heap.
 
-import promoter { Capacity, Config, Copying, Heap, Object, Problem }
-import ./helpers { build_in_root, in_root }
-
-// The roots are at 1 and 2, the young halves start at 3 and 11, and old space is from 19 to 27.
-fn small_heap() -> Heap { Heap.new(Config { young_words: 8, old_words: 8, roots: 2 }) }
+import promoter { Capacity, Config, Heap, Object, Problem }
+import ./helpers { build_in_root, in_root, new_heap, small_heap }
 
 // An object at this address in another heap, which has had no collections.
 fn stranger_at(address: Capacity) -> Object {
@@ -35,7 +32,7 @@ test "every call refuses an object that has moved, and changes nothing" {
 }
 
 test "a stale object is refused as stale, whatever the index" {
-  var heap = Heap.new(Config { young_words: 64, old_words: 16, copying: each(Copying.all) })
+  var heap = new_heap()
   stale = heap.allocate(0, 1)
   _ = heap.collect()
   good = heap.allocate(0, 1)

@@ -1,21 +1,20 @@
 // What a collection reports about the promotions that failed, and how the totals add up.
 
-import promoter { Config, FailedPromotion, Heap, Stats }
+import promoter { FailedPromotion, Heap, Stats }
+import ./helpers { new_heap }
 
 // Each object is due for promotion the first time that it survives.
-fn heap_with_six_old_words() -> Heap {
-  Heap.new(Config { young_words: 32, old_words: 6, age_limit: 1 })
-}
+fn heap_with_six_old_words() -> Heap { new_heap(young_words: 32, old_words: 6, age_limit: 1) }
 
-// Puts a new object that takes up this many words in a root.
-fn keep(edit heap: Heap, root: Int, tag: u8, words: u32) {
+// Puts a new object with this tag, which takes up this many words, in a root.
+fn keep_tagged(edit heap: Heap, root: Int, tag: u8, words: u32) {
   object = heap.allocate(tag, words - 1)
   heap.set_root(root, :object(object))
 }
 
 test "a collection reports its latest failure, with the room that there was at the time" {
   var heap = heap_with_six_old_words()
-  for root, words in [7, 2, 5, 3] { keep(edit heap, root, u8(10 + root), u32(words)) }
+  for root, words in [7, 2, 5, 3] { keep_tagged(edit heap, root, u8(10 + root), u32(words)) }
 
   stats = heap.collect()
   expect stats.undone_larger_than_old_space == 1 and stats.undone_old_space_full == 1
@@ -25,12 +24,12 @@ test "a collection reports its latest failure, with the room that there was at t
 
 test "an object is only too large for old space if it wouldn't fit in an empty one" {
   var heap = heap_with_six_old_words()
-  keep(edit heap, 0, 1, 1)
-  keep(edit heap, 1, 2, 6)
+  keep_tagged(edit heap, 0, 1, 1)
+  keep_tagged(edit heap, 1, 2, 6)
   expect heap.collect().last_failure
     == FailedPromotion { reason: :old_space_full, tag: 2, words_needed: 6, words_free: 5 }
 
-  keep(edit heap, 1, 3, 7)
+  keep_tagged(edit heap, 1, 3, 7)
   expect heap.collect().last_failure
     == FailedPromotion { reason: :larger_than_old_space, tag: 3, words_needed: 7, words_free: 5 }
 }
@@ -38,8 +37,8 @@ test "an object is only too large for old space if it wouldn't fit in an empty o
 test "the totals add up each count, and keep the latest failure until there's another" {
   var heap = heap_with_six_old_words()
   for (tag, promoted_words, undone_words) in [(1, 2, 7), (2, 3, 4)] {
-    keep(edit heap, 0, 0, u32(promoted_words))
-    keep(edit heap, 1, u8(tag), u32(undone_words))
+    keep_tagged(edit heap, 0, 0, u32(promoted_words))
+    keep_tagged(edit heap, 1, u8(tag), u32(undone_words))
     _ = heap.collect()
   }
 
