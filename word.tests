@@ -7,6 +7,11 @@ test "a header's parts are in the documented bits" {
 
 test "a header reads back" (header: Header) { expect Word.unpack(header.pack()) == :header(header) }
 
+test "a header's unused bits are ignored" {
+  bits: u64 = each(0x8000_0000_0000_081d, 0xbfff_fc00_0000_081d)
+  expect Word.unpack(bits) == :header(Header { tag: 7, size: 2, age: 1 })
+}
+
 test "the least and greatest numbers read back" {
   number = each(-(1 << 61), -1, 0, (1 << 61) - 1)
   expect Word.unpack(pack_number(number)) == :number(number)

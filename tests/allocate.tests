@@ -48,6 +48,33 @@ test "a promotion undone for either reason brings a full collection, even if the
   expect collections(heap) == (2, 1)
 }
 
+test "the order of the roots can decide whether an allocation is refused" {
+  (small_root, large_root) = each((0, 1), (1, 0))
+  var heap = new_heap(young_words: 8, old_words: 6, age_limit: 1)
+  _ = build_in_root(edit heap, small_root, [])
+  _ = build_in_root(edit heap, large_root, [:nil; 5])
+
+  if small_root == 0 {
+    expect heap.allocate_collecting(0, 2) fails :nursery_full
+    expect heap.words_in(:old_space) == 1
+  } else {
+    _ = heap.allocate_collecting(0, 2)
+    expect heap.words_in(:old_space) == 6
+  }
+
+  expect collections(heap) == (2, 1)
+}
+
+test "when live objects overfill old space, every round runs a full collection" {
+  var heap = new_heap(young_words: 8, old_words: 4, age_limit: 1)
+  for root in 0..2 { _ = build_in_root(edit heap, root, [:nil; 3]) }
+  for _ in 0..3 { _ = heap.allocate_collecting(0, 3) }
+
+  totals = heap.totals
+  expect collections(heap) == (6, 3)
+  expect (totals.objects_promoted, totals.promotions_undone(), totals.bytes_reclaimed) == (1, 6, 0)
+}
+
 test "an Object can be followed if the allocation ran just one minor collection" {
   var heap = new_heap(young_words: 8, old_words: 8, age_limit: 2)
   a = build_in_root(edit heap, 0, [:nil, :nil, :nil])

@@ -62,6 +62,17 @@ test "an Object from before a collection is refused, even when its address is us
   expect heap.follow(object) fails :stale_object
 }
 
+test "a saved copy of a heap isn't touched by the first one's writes and collections" {
+  var heap = new_heap()
+  object = build(edit heap, 0, [:number(1)])
+  saved = copy heap
+
+  heap.set_field(object, 0, :number(2))
+  _ = heap.collect()
+  expect heap.field(object, 0) fails :stale_object
+  expect saved.field(object, 0) == :number(1) and saved.totals.collections == 0
+}
+
 test "a full nursery can all survive, and its words are reused once it's dead" {
   var heap = new_heap(young_words: 12, old_words: 12)
   _ = build_in_root(edit heap, 0, [:number(9); 11])

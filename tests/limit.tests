@@ -129,6 +129,21 @@ test "a survivor that was older than a lowered limit is promoted by the next col
   expect state_of(heap, 0) == (:old_space, 1)
 }
 
+test "lowering the limit and raising it again after each collection keeps an object young" {
+  var heap = new_heap()
+  _ = build_in_root(edit heap, 0, [:nil])
+  for _ in 0..1_000 {
+    _ = heap.collect()
+    heap.set_age_limit(1)
+    heap.set_age_limit(3)
+  }
+
+  expect heap.totals.objects_promoted == 0 and state_of(heap, 0) == (:survivor_space, 1)
+  expect heap.collect().objects_promoted == 0
+  expect heap.collect().objects_promoted == 1
+  expect state_of(heap, 0) == (:old_space, 3)
+}
+
 test "lowering the limit again caps what's been promoted since, even if it has been packed" {
   (limit, is_packed) = (each(1, 2), each(false, true))
   var heap = new_heap(age_limit: 3)

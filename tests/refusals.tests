@@ -1,6 +1,6 @@
 // Objects that a heap has to refuse: its own that have moved, and those of another heap.
 
-import promoter { Capacity, Config, Heap, Object, Problem }
+import promoter { Capacity, Config, Heap, Object, Problem, Value }
 import ./helpers { build_in_root, in_root, new_heap, small_heap }
 
 // An object at this address in another heap, which has had no collections.
@@ -51,8 +51,43 @@ test "a stale object is refused as stale, whatever the index" {
   expect heap.words == before
 }
 
+test "a bad index is refused ahead of a stale value" {
+  var heap = new_heap()
+  stale = Value.object(heap.allocate(0, 1))
+  _ = heap.collect()
+  good = heap.allocate(0, 1)
+
+  for index in [-1, 1] {
+    expect heap.set_field(good, index, stale) fails :no_such_field
+  }
+
+  expect heap.set_field(good, 0, stale) fails :stale_object
+  for index in [-1, 16] { expect heap.set_root(index, stale) fails :no_such_root }
+  expect heap.set_root(0, stale) fails :stale_object
+}
+
+test "a negative index is refused ahead of another heap's object, but no other index is" {
+  var other = new_heap(), heap = new_heap()
+  stranger = other.allocate(0, 1)
+
+  expect heap.field(stranger, -1) fails :no_such_field
+  expect heap.set_field(stranger, -1, :number(1)) fails :no_such_field
+  for index in [0, 1] {
+    expect heap.field(stranger, index) fails :no_such_object
+    expect heap.set_field(stranger, index, :number(1)) fails :no_such_object
+  }
+}
+
 test "the stale refusal doesn't say that the object has moved or died" {
   expect "{Problem.stale_object}" == "a collection has made the reference stale"
+}
+
+test "each other refusal says what's wrong" {
+  expect "{Problem.nursery_full}" == "the nursery has no room for the object"
+  expect "{Problem.object_too_large}" == "the object needs more words than young_words"
+  expect "{Problem.no_such_object}" == "the object isn't in this heap"
+  expect "{Problem.no_such_field}" == "the object has no such field"
+  expect "{Problem.no_such_root}" == "the heap has no such root"
 }
 
 test "every call refuses another heap's object if there's none at that address" {
