@@ -1,4 +1,5 @@
-// Which objects the fast path takes. That it copies them rightly is tested in tests/model.tests.
+// Which objects the fast path takes. That it copies them rightly is tested in
+// tests/random_programs.tests.
 
 // The slots are the first words, and the objects start here.
 const objects_start = 200

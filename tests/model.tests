@@ -1,4 +1,6 @@
-// Runs random programs on a heap and on a plain graph, and compares the two after each collection.
+// A World takes random steps on a heap and on a plain graph, and compares the two after each
+// collection. random_programs.tests has the tests that use it.
+//
 // The graph is written from the spec, and doesn't predict the order of copying, so the only
 // addresses that it predicts are those of the old objects that a full collection packs.
 
@@ -8,12 +10,12 @@ import promoter {
 import random
 
 // A link is a position in World.nodes.
-type Cell = nil | number(i32) | link(Int)
+pub type Cell = nil | number(i32) | link(Int)
 
 // `object` is none once the node has died.
-data Node { tag: u8, cells: List<Cell>, age: Int = 0, place: Place = :nursery, object: Object? }
+pub data Node { tag: u8, cells: List<Cell>, age: Int = 0, place: Place = :nursery, object: Object? }
 
-data World {
+pub data World {
   heap: Heap,
   // What the heap was made with, but for the age limit, which is the one that was set last.
   config: Config,
@@ -31,7 +33,7 @@ fn Node.words(self) -> Int { @cells.size + 1 }
 
 fn Node.is_old(self) -> Bool { @object is not none and @place == :old_space }
 
-fn World.new(seed: u64, config: Config) -> World {
+pub fn World.new(seed: u64, config: Config) -> World {
   World {
     heap: Heap.new(config),
     config,
@@ -68,7 +70,7 @@ fn World.reachable(self, is_full: Bool) -> Set<Int> {
   seen
 }
 
-fn World.collect(edit self, is_full: Bool = false) {
+pub fn World.collect(edit self, is_full: Bool = false) {
   live = @reachable(is_full)
   stats = if is_full { @heap.collect_full() } else { @heap.collect() }
 
@@ -214,11 +216,11 @@ fn World.check(self) {
   expect @heap.words.last_items(@old_words_free()).all(word => Word.unpack(word) == :nil)
 }
 
-fn World.has_room_for(self, size: Size) -> Bool {
+pub fn World.has_room_for(self, size: Size) -> Bool {
   @words_in(:nursery) + @words_in(:survivor_space) + size < @heap.config.young_words
 }
 
-fn refusal_of(config: Config, size: Size) -> Problem {
+pub fn refusal_of(config: Config, size: Size) -> Problem {
   if size >= config.young_words { :object_too_large } else { :nursery_full }
 }
 
@@ -238,7 +240,7 @@ fn World.allocate(edit self, size: Size) -> Int? {
 }
 
 // Only the ages that are over the new limit change, and each Object is as good as it was.
-fn World.set_age_limit(edit self, limit: AgeLimit) {
+pub fn World.set_age_limit(edit self, limit: AgeLimit) {
   before = copy @heap
   @heap.set_age_limit(limit)
   if limit >= @config.age_limit { expect @heap.words == before.words }
@@ -293,7 +295,7 @@ fn World.add_family(edit self) {
   @store(:link(parent))
 }
 
-fn World.step(edit self) {
+pub fn World.step(edit self) {
   match @rng.below(6) {
     0 => @collect()
     1 | 2 => @add_family()
@@ -302,158 +304,16 @@ fn World.step(edit self) {
 }
 
 // Mixes full collections in with the other steps.
-fn World.any_step(edit self) {
+pub fn World.any_step(edit self) {
   if @rng.below(10) == 0 { @collect(is_full: true) } else { @step() }
 }
 
 // Mixes changes of the age limit in too.
-fn World.tuning_step(edit self) {
+pub fn World.tuning_step(edit self) {
   if @rng.below(6) == 0 { @set_age_limit(1 + @rng.below(3)) } else { @any_step() }
 }
 
-fn World.run(edit self, steps: Size) {
+pub fn World.run(edit self, steps: Size) {
   for _ in 0..steps { @step() }
   @collect()
-}
-
-test "a cramped heap agrees with the graph" (
-  seed: u64,
-  young: u8,
-  old_words: u8,
-  age_limit: AgeLimit,
-) {
-  var world = World.new(seed, Config { young_words: young, old_words, age_limit, roots: 3 })
-  world.run(80)
-}
-
-test "after age_limit collections in a row, another makes no more room" (
-  seed: u64,
-  young: u8,
-  old_words: u8,
-  age_limit: AgeLimit,
-) {
-  var world = World.new(seed, Config { young_words: young, old_words, age_limit, roots: 3 })
-  for _ in 0..30 { world.step() }
-  for _ in 0..age_limit { world.collect() }
-
-  survivor_words = world.heap.words_in(:survivor_space)
-  world.collect()
-  expect world.heap.words_in(:survivor_space) == survivor_words
-}
-
-test "the allocation that collects runs the rounds that a caller would, and no more" (
-  seed: u64,
-  young: u8,
-  old_words: u8,
-  age_limit: AgeLimit,
-) {
-  var world = World.new(seed, Config { young_words: young, old_words, age_limit, roots: 3 })
-  for attempt in 0..18 {
-    for _ in 0..5 { world.step() }
-    if attempt >= 12 { world.set_age_limit(1 + world.rng.below(3)) }
-    var heap = copy world.heap
-    size = world.rng.below(young + 2)
-    is_made = is_allocated_collecting(edit heap, size)
-
-    var rounds = 0
-    while size < young and not world.has_room_for(size) and rounds < world.config.age_limit {
-      world.collect()
-      if world.history.last()?.last_failure is not none { world.collect(is_full: true) }
-      rounds += 1
-    }
-
-    expect is_made == world.has_room_for(size)
-    var expected = copy world.heap
-    if is_made { _ = expected.allocate(0, u32(size)) }
-    expect heap.words == expected.words and heap.totals == expected.totals
-    for place in Place.all { expect heap.words_in(place) == expected.words_in(place) }
-    for object in world.just_stale { expect heap.follow(object) == expected.follow(object) }
-    for object in world.long_stale.last_items(100) {
-      expect heap.follow(object) fails :stale_object
-    }
-
-    // It never gives up while garbage is in the way.
-    if not is_made and size < young {
-      expect heap.collect_full().objects_reclaimed == 0
-      expect heap.allocate(0, u32(size)) fails :nursery_full
-    }
-  }
-}
-
-fn is_allocated_collecting(edit heap: Heap, size: Size) -> Bool {
-  _ = heap.allocate_collecting(0, u32(size)) catch problem {
-    expect problem == refusal_of(heap.config, size)
-    return false
-  }
-
-  true
-}
-
-test "a roomy heap agrees with the graph" {
-  config = Config { young_words: 1500, old_words: 1000, age_limit: each(1, 2, 3), roots: 6 }
-  var world = World.new(each(1, 2, 3), config)
-  world.run(400)
-
-  // The run was long enough to fill old space.
-  expect world.heap.totals.objects_promoted > 0 and world.heap.totals.undone_old_space_full > 0
-}
-
-test "a cramped heap agrees with the graph through collections of both kinds" (
-  seed: u64,
-  young: u8,
-  old_words: u8,
-  age_limit: AgeLimit,
-) {
-  var world = World.new(seed, Config { young_words: young, old_words, age_limit, roots: 3 })
-  for _ in 0..80 { world.any_step() }
-  world.collect(is_full: true)
-}
-
-test "a roomy heap agrees with the graph through collections of both kinds" {
-  config = Config { young_words: 1500, old_words: 400, age_limit: each(1, 2, 3), roots: 12 }
-  var world = World.new(each(1, 2, 3), config)
-  for _ in 0..400 { world.any_step() }
-  expect world.heap.totals.objects_reclaimed > 0 and world.heap.totals.objects_moved > 0
-}
-
-test "a cramped heap agrees with the graph as its age limit changes" (
-  seed: u64,
-  young: u8,
-  old_words: u8,
-  age_limit: AgeLimit,
-) {
-  var world = World.new(seed, Config { young_words: young, old_words, age_limit, roots: 3 })
-  for _ in 0..100 { world.tuning_step() }
-}
-
-test "a roomy heap agrees with the graph as its age limit changes" {
-  var world = World.new(each(1, 2, 3), Config { young_words: 1500, old_words: 400, roots: 12 })
-  for _ in 0..400 { world.tuning_step() }
-  expect world.heap.totals.objects_moved > 0 and world.heap.totals.undone_old_space_full > 0
-}
-
-test "copying in bulk leaves every word as copying one by one does" (
-  seed: u64,
-  age_limit: AgeLimit,
-) {
-  config = Config { young_words: 800, old_words: 300, age_limit, roots: 4 }
-  var bulk = World.new(seed, Config { ..config, copying: :bulk })
-  var plain = World.new(seed, Config { ..config, copying: :one_by_one })
-  for _ in 0..60 {
-    bulk.step()
-    plain.step()
-    expect bulk.heap.words == plain.heap.words and bulk.heap.totals == plain.heap.totals
-  }
-
-  for _ in 0..40 {
-    bulk.any_step()
-    plain.any_step()
-    expect bulk.heap.words == plain.heap.words and bulk.heap.totals == plain.heap.totals
-  }
-
-  for _ in 0..30 {
-    bulk.tuning_step()
-    plain.tuning_step()
-    expect bulk.heap.words == plain.heap.words and bulk.heap.totals == plain.heap.totals
-  }
 }
