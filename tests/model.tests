@@ -29,6 +29,15 @@ pub data World {
   rng: random.Rng,
 }
 
+// The kinds of step that a run takes, besides allocations, stores and minor collections. Each kind
+// hides some states: a full collection empties old space of its dead, and a change of the limit
+// caps the ages. So the runs that leave one out matter too.
+pub table Mix | has_full_collections: Bool | changes_limit: Bool {
+  minor_only  | false                      | false
+  both_kinds  | true                       | false
+  every_step  | true                       | true
+}
+
 fn Node.words(self) -> Int { @cells.size + 1 }
 
 fn Node.is_old(self) -> Bool { @object is not none and @place == :old_space }
@@ -295,25 +304,20 @@ fn World.add_family(edit self) {
   @store(:link(parent))
 }
 
-pub fn World.step(edit self) {
-  match @rng.below(6) {
-    0 => @collect()
-    1 | 2 => @add_family()
-    else => @store(@any_cell())
+pub fn World.step(edit self, mix: Mix) {
+  if mix.changes_limit and @rng.below(6) == 0 {
+    @set_age_limit(1 + @rng.below(3))
+  } else if mix.has_full_collections and @rng.below(10) == 0 {
+    @collect(is_full: true)
+  } else {
+    match @rng.below(6) {
+      0 => @collect()
+      1 | 2 => @add_family()
+      else => @store(@any_cell())
+    }
   }
 }
 
-// Mixes full collections in with the other steps.
-pub fn World.any_step(edit self) {
-  if @rng.below(10) == 0 { @collect(is_full: true) } else { @step() }
-}
-
-// Mixes changes of the age limit in too.
-pub fn World.tuning_step(edit self) {
-  if @rng.below(6) == 0 { @set_age_limit(1 + @rng.below(3)) } else { @any_step() }
-}
-
-pub fn World.run(edit self, steps: Size) {
-  for _ in 0..steps { @step() }
-  @collect()
+pub fn World.run(edit self, mix: Mix, steps: Size) {
+  for _ in 0..steps { @step(mix) }
 }

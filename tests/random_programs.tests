@@ -1,27 +1,54 @@
 // Runs random programs against the plain graph of model.tests.
 
 import promoter { AgeLimit, Config, Heap, Place }
-import ./model { World, refusal_of }
+import ./model { Mix, World, refusal_of }
 
-test "a cramped heap agrees with the graph" (
-  seed: u64,
-  young: u8,
-  old_words: u8,
-  age_limit: AgeLimit,
-) {
-  var world = World.new(seed, Config { young_words: young, old_words, age_limit, roots: 3 })
-  world.run(80)
+// A world whose spaces are so small that they often fill.
+data Cramped { seed: u64, young_words: u8, old_words: u8, age_limit: AgeLimit }
+
+fn Cramped.world(self) -> World {
+  Cramped { seed, young_words, old_words, age_limit } = self
+  World.new(seed, Config { young_words, old_words, age_limit, roots: 3 })
 }
 
-test "after age_limit collections in a row, another makes no more room" (
-  seed: u64,
-  young: u8,
-  old_words: u8,
-  age_limit: AgeLimit,
-) {
-  var world = World.new(seed, Config { young_words: young, old_words, age_limit, roots: 3 })
-  for _ in 0..30 { world.step() }
-  for _ in 0..age_limit { world.collect() }
+fn Cramped.run(self, mix: Mix) {
+  var world = @world()
+  world.run(mix, 100)
+  world.collect(is_full: mix.has_full_collections)
+}
+
+// One test with `each(Mix.all)` would get little more than a third of the runs that these three do.
+test "a cramped heap agrees through minor collections" (cramped: Cramped) {
+  cramped.run(:minor_only)
+}
+
+test "a cramped heap agrees through both kinds" (cramped: Cramped) { cramped.run(:both_kinds) }
+
+test "a cramped heap agrees as its limit changes" (cramped: Cramped) { cramped.run(:every_step) }
+
+test "a roomy heap agrees with the graph" {
+  mix = each(Mix.all)
+
+  // Full collections win room back, so it takes a smaller old space and more roots to fill it.
+  (old_words, roots) = if mix.has_full_collections { (400, 12) } else { (1000, 6) }
+  config = Config { young_words: 1500, old_words, age_limit: each(1, 2, 3), roots }
+  var world = World.new(each(1, 2, 3), config)
+  world.run(mix, 400)
+
+  // The run was long enough to fill old space, and to pack it.
+  totals = world.heap.totals
+  expect totals.objects_promoted > 0 and totals.undone_old_space_full > 0
+  if mix.has_full_collections {
+    expect totals.objects_reclaimed > 0 and totals.objects_moved > 0
+  }
+
+  world.collect(is_full: mix.has_full_collections)
+}
+
+test "after age_limit collections in a row, another makes no more room" (cramped: Cramped) {
+  var world = cramped.world()
+  world.run(:minor_only, 30)
+  for _ in 0..cramped.age_limit { world.collect() }
 
   survivor_words = world.heap.words_in(:survivor_space)
   world.collect()
@@ -29,14 +56,12 @@ test "after age_limit collections in a row, another makes no more room" (
 }
 
 test "the allocation that collects runs the rounds that a caller would, and no more" (
-  seed: u64,
-  young: u8,
-  old_words: u8,
-  age_limit: AgeLimit,
+  cramped: Cramped,
 ) {
-  var world = World.new(seed, Config { young_words: young, old_words, age_limit, roots: 3 })
+  var world = cramped.world()
+  young = cramped.young_words
   for attempt in 0..18 {
-    for _ in 0..5 { world.step() }
+    world.run(:minor_only, 5)
     if attempt >= 12 { world.set_age_limit(1 + world.rng.below(3)) }
     var heap = copy world.heap
     size = world.rng.below(young + 2)
@@ -76,49 +101,6 @@ fn is_allocated_collecting(edit heap: Heap, size: Size) -> Bool {
   true
 }
 
-test "a roomy heap agrees with the graph" {
-  config = Config { young_words: 1500, old_words: 1000, age_limit: each(1, 2, 3), roots: 6 }
-  var world = World.new(each(1, 2, 3), config)
-  world.run(400)
-
-  // The run was long enough to fill old space.
-  expect world.heap.totals.objects_promoted > 0 and world.heap.totals.undone_old_space_full > 0
-}
-
-test "a cramped heap agrees with the graph through collections of both kinds" (
-  seed: u64,
-  young: u8,
-  old_words: u8,
-  age_limit: AgeLimit,
-) {
-  var world = World.new(seed, Config { young_words: young, old_words, age_limit, roots: 3 })
-  for _ in 0..80 { world.any_step() }
-  world.collect(is_full: true)
-}
-
-test "a roomy heap agrees with the graph through collections of both kinds" {
-  config = Config { young_words: 1500, old_words: 400, age_limit: each(1, 2, 3), roots: 12 }
-  var world = World.new(each(1, 2, 3), config)
-  for _ in 0..400 { world.any_step() }
-  expect world.heap.totals.objects_reclaimed > 0 and world.heap.totals.objects_moved > 0
-}
-
-test "a cramped heap agrees with the graph as its age limit changes" (
-  seed: u64,
-  young: u8,
-  old_words: u8,
-  age_limit: AgeLimit,
-) {
-  var world = World.new(seed, Config { young_words: young, old_words, age_limit, roots: 3 })
-  for _ in 0..100 { world.tuning_step() }
-}
-
-test "a roomy heap agrees with the graph as its age limit changes" {
-  var world = World.new(each(1, 2, 3), Config { young_words: 1500, old_words: 400, roots: 12 })
-  for _ in 0..400 { world.tuning_step() }
-  expect world.heap.totals.objects_moved > 0 and world.heap.totals.undone_old_space_full > 0
-}
-
 test "copying in bulk leaves every word as copying one by one does" (
   seed: u64,
   age_limit: AgeLimit,
@@ -126,21 +108,11 @@ test "copying in bulk leaves every word as copying one by one does" (
   config = Config { young_words: 800, old_words: 300, age_limit, roots: 4 }
   var bulk = World.new(seed, Config { ..config, copying: :bulk })
   var plain = World.new(seed, Config { ..config, copying: :one_by_one })
-  for _ in 0..60 {
-    bulk.step()
-    plain.step()
-    expect bulk.heap.words == plain.heap.words and bulk.heap.totals == plain.heap.totals
-  }
-
-  for _ in 0..40 {
-    bulk.any_step()
-    plain.any_step()
-    expect bulk.heap.words == plain.heap.words and bulk.heap.totals == plain.heap.totals
-  }
-
-  for _ in 0..30 {
-    bulk.tuning_step()
-    plain.tuning_step()
-    expect bulk.heap.words == plain.heap.words and bulk.heap.totals == plain.heap.totals
+  for (mix, steps) in [(Mix.minor_only, 60), (:both_kinds, 40), (:every_step, 30)] {
+    for _ in 0..steps {
+      bulk.step(mix)
+      plain.step(mix)
+      expect bulk.heap.words == plain.heap.words and bulk.heap.totals == plain.heap.totals
+    }
   }
 }
