@@ -4,8 +4,13 @@
 //
 // One young half is in use at a time. It starts with the survivors of the last collection, and the
 // rest of it is the nursery, where new objects go.
+//
+// This file is the whole interface. Each call begins with its claims, whose terms are defined in
+// terms.stet. `stet doc promoter.stet --code` prints it without them.
 
 pub module
+
+part references, terms
 
 import ./ages { capping_is_sound, is_capping_of }
 import ./cards { CardTable }
@@ -157,131 +162,6 @@ pub type Heap {
   claim every pub method except [allocate_collecting] {
     if fails { identical(self, old self) }
   }
-
-spec fn Heap.image(self) -> Image {
-  Image {
-    words: @words,
-    roots_end: first_root + @config.roots,
-    young: @young,
-    old_space: @old_space,
-    age_limit: @config.age_limit,
-  }
-}
-
-// Each forwarding pointer that the last collection left leads straight to an object.
-spec fn Heap.forwards_to_objects(self) -> Bool {
-  every address, value in @words {
-    if @idle.has(address) and word.is_forwarding(value) {
-      @image().is_object(word.target_of(value))
-    }
-  }
-}
-
-// So does each new address that the last full collection left.
-spec fn Heap.relocates_to_objects(self) -> Bool {
-  every address, target in @table {
-    if @unpacked.has(address) and target != 0 {
-      @old_space.has(target) and @image().is_object(target)
-    }
-  }
-}
-
-// No object of the space before the address `end` is older than the limit.
-spec fn Heap.is_capped_to(self, space: Space, end: Int, limit: AgeLimit) -> Bool {
-  space.start <= end <= space.top and every address, value in @words {
-    if space.start <= address < end and word.is_header(value) { word.age_of(value) <= limit }
-  }
-}
-
-// The words that lowering the limit needn't go over again, counted once for each of the limits 1
-// and 2.
-spec fn Heap.words_capped(self) -> Int {
-  young_words = @young_capped_to[0] + @young_capped_to[1] - 2 * @young.start
-  old_words = @old_capped_to[0] + @old_capped_to[1] - 2 * @old_space.start
-  young_words + old_words
-}
-
-// Whether the Object is still good, and there's an object at its address.
-spec fn Heap.has(self, object: Object) -> Bool {
-  object.epoch == (if object.is_old { @totals.full_collections } else { @totals.collections })
-    and @image().is_object(object.address)
-}
-
-// Whether there has since been a collection that could move the object.
-spec fn Heap.is_stale(self, object: Object) -> Bool {
-  object.epoch < if object.is_old { @totals.full_collections } else { @totals.collections }
-}
-
-// Whether the Object was good just before the last collection, which made it stale.
-spec fn Heap.can_follow(self, object: Object) -> Bool {
-  @has_just_gone_stale(object)
-    and if object.is_old {
-      @unpacked.has(object.address)
-    } else {
-      @idle.has(object.address) and not word.is_value(@words.get(object.address) else word.nil)
-    }
-}
-
-// The Objects that the last collection made stale can be followed, and no earlier ones can.
-spec fn Heap.follows_only_from(self, before: Heap) -> Bool {
-  every object: Object {
-    (if before.has_issued(object) and not @has(object) {
-      @is_stale(object) and @can_follow(object)
-    }) and if before.is_stale(object) { not @has_just_gone_stale(object) }
-  }
-}
-
-// The heap is just as the latest collection left it, or as it started if there has been none. A
-// full collection ends with a minor one, so it's the latest if the two left the same totals.
-spec fn Heap.is_as_collections_left(self, start: Heap) -> Bool {
-  if last Heap.collect(minor) returned _ {
-    if last Heap.collect_full(full) returned _ and full.totals == minor.totals {
-      identical(self, full)
-    } else {
-      identical(self, minor)
-    }
-  } else {
-    identical(self, start)
-  }
-}
-
-spec type Answer = found(Object?) | refused(Problem)
-
-// What `follow` returns, or why it's refused.
-spec fn Heap.answer_for(self, object: Object) -> Answer {
-  found = @follow(object) catch problem { return :refused(problem) }
-  :found(found)
-}
-
-// Whether this is the one Object that the heap gives out for an object.
-spec fn Heap.has_issued(self, object: Object) -> Bool {
-  @has(object) and object.is_old == @old_space.has(object.address)
-}
-
-spec fn Heap.has_field(self, object: Object, index: Int) -> Bool {
-  @has(object) and 0 <= index < Header.unpack(@words[object.address]).size
-}
-
-spec fn Heap.accepts(self, value: Value) -> Bool {
-  if value is :object(object) { @has(object) } else { true }
-}
-
-spec fn Heap.has_in_slot(self, slot: Int, value: Value) -> Bool {
-  0 <= slot < @words.size
-    and @accepts(value)
-    and Word.unpack(@words[slot]) == match value {
-      :nil => Word.nil
-      :number(number) => :number(number)
-      :object(object) => :pointer(object.address)
-    }
-}
-
-// Nothing has changed but one slot, and perhaps its card.
-spec fn Heap.has_only_set(self, before: Heap, slot: Int) -> Bool {
-  identical(self, Heap { ..before, words: @words, cards: @cards })
-    and @words.size == before.words.size
-    and every address, value in @words { address == slot or value == before.words[address] }
-}
 
 pub fn Heap.new(config: Config) -> Heap {
   claim result.config == config and result.totals == Stats {}
@@ -705,63 +585,4 @@ pub fn Heap.set_root(edit self, index: Int, value: Value) fails Problem {
 
   slot = @root_slot(index)
   @words[slot] = @pack(value)
-}
-
-fn Heap.object_at(self, address: Address) -> Object {
-  is_old = address >= @old_space.start
-  Object { address, is_old, epoch: @epoch(is_old) }
-}
-
-// Any collection moves a young object, but only a full one moves an old object.
-fn Heap.epoch(self, is_old: Bool) -> Int {
-  if is_old { @totals.full_collections } else { @totals.collections }
-}
-
-// Whether it was the last collection that made the Object stale.
-fn Heap.has_just_gone_stale(self, object: Object) -> Bool {
-  object.epoch == @epoch(object.is_old) - 1
-    and (not object.is_old or @last_full == @totals.collections)
-}
-
-fn Heap.refuse_if_stale(self, object: Object) fails Problem {
-  if object.epoch != @epoch(object.is_old) { fail :stale_object }
-}
-
-// Every Object that a caller passes is checked here, so that only a pointer to a header is stored.
-fn Heap.address_of(self, object: Object) -> Address fails Problem {
-  @refuse_if_stale(object)
-
-  address = object.address
-  is_in_use = @young.holds(u64(address)) or @old_space.holds(u64(address))
-  if not is_in_use or not word.is_header(@words[address]) { fail :no_such_object }
-  address
-}
-
-// A slot is the address of a field or a root.
-fn Heap.field_slot(self, object: Object, index: Int) -> Address fails Problem {
-  @refuse_if_stale(object)
-  if not 0 <= index < @header(object).size { fail :no_such_field }
-  object.address + 1 + index
-}
-
-fn Heap.root_slot(self, index: Int) -> Address fails Problem {
-  if not 0 <= index < @config.roots { fail :no_such_root }
-  first_root + index
-}
-
-fn Heap.load(self, slot: Address) -> Value {
-  match Word.unpack(@words[slot]) {
-    :nil => :nil
-    :number(number) => :number(number)
-    :pointer(address) => :object(@object_at(address))
-    :header(_) | :forwarding(_) => panic("a slot only ever holds a value")
-  }
-}
-
-fn Heap.pack(self, value: Value) -> u64 fails Problem {
-  match value {
-    :nil => word.nil
-    :number(number) => word.pack_number(number)
-    :object(object) => u64(@address_of(object))
-  }
 }
