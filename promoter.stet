@@ -10,7 +10,7 @@
 
 pub module
 
-part references, terms
+part references, terms, trail
 
 import ./ages { capping_is_sound, is_capping_of }
 import ./cards { CardTable }
@@ -100,16 +100,10 @@ pub type Heap {
   pub readonly totals: Stats = Stats {},
   young: Space,
   nursery_start: Address,
-  // The half that the last collection emptied. Its forwarding pointers stay until the next one.
-  idle: Space,
   old_space: Space,
   cards: CardTable,
-  // An entry for each word, which is all the memory that a full collection needs. For old space as
-  // it was before the last one, `unpacked`, it has each object's new address, or nil if it died.
-  table: List<Address>,
-  unpacked: Space,
-  // How many collections there had been when the last full one ended.
-  last_full: Int = 0,
+  // The other young half, and all else that `follow` needs to find where an object went.
+  trail: Trail,
   // For the age limits 1 and 2, an address before which no object of the space is older than that,
   // so lowering the limit needn't look there again. Only a collection ages a young object, and
   // nothing ages an old one.
@@ -117,16 +111,16 @@ pub type Heap {
   old_capped_to: [Address; 2],
 }
   // The spaces have the sizes that were asked for, and are laid out as at the top of this file.
-  claim @young.capacity() == @config.young_words and @idle.capacity() == @config.young_words
-  claim min(@young.start, @idle.start) == first_root + @config.roots
-  claim @young.end == @idle.start or @idle.end == @young.start
-  claim @old_space.start == max(@young.end, @idle.end) and @old_space.end == @words.size
+  claim @young.capacity() == @config.young_words and @trail.idle.capacity() == @config.young_words
+  claim min(@young.start, @trail.idle.start) == first_root + @config.roots
+  claim @young.end == @trail.idle.start or @trail.idle.end == @young.start
+  claim @old_space.start == max(@young.end, @trail.idle.end) and @old_space.end == @words.size
   claim @old_space.capacity() == @config.old_words
   // Every object is whole, and every pointer leads to one.
   claim @image().is_sound() and @image().is_covered_by(@cards)
   claim @forwards_to_objects()
-  claim @unpacked.start == @old_space.start and @unpacked.end == @old_space.end
-  claim @table.size == @words.size and @relocates_to_objects()
+  claim @trail.unpacked.start == @old_space.start and @trail.unpacked.end == @old_space.end
+  claim @trail.new_addresses.size == @words.size and @relocates_to_objects()
   claim @is_capped_to(@young, @young_capped_to[0], 1)
   claim @is_capped_to(@young, @young_capped_to[1], 2)
   claim @is_capped_to(@old_space, @old_capped_to[0], 1)
@@ -136,7 +130,7 @@ pub type Heap {
   }
   // Old space holds just what the totals say it should, and only a collection changes them.
   claim @totals.bytes_promoted - @totals.bytes_reclaimed == @old_space.used() * 8
-  claim 0 <= @last_full <= @totals.collections and @totals.full_collections >= 0
+  claim 0 <= @trail.last_full <= @totals.collections and @totals.full_collections >= 0
   claim every pub method except [collect, collect_full, allocate_collecting] {
     @totals == old @totals
   }
@@ -144,9 +138,9 @@ pub type Heap {
   claim every pub method except [set_age_limit] { @config == old @config }
   // `follow` gives the same answers until the next collection.
   claim every pub method except [collect, collect_full, allocate_collecting] {
-    @idle == old @idle
-      and (@table, @unpacked, @last_full) == old (@table, @unpacked, @last_full)
-      and every address in @idle.start..@idle.top { @words[address] == (old @words)[address] }
+    @trail == old @trail and every address in @trail.idle.start..@trail.idle.top {
+      @words[address] == (old @words)[address]
+    }
   }
   // Only a collection gives `set_age_limit` words to go over again.
   claim every pub method {
@@ -177,11 +171,9 @@ pub fn Heap.new(config: Config) -> Heap {
     words,
     young,
     nursery_start: young.start,
-    idle,
     old_space,
     cards: CardTable.new(old_space),
-    table: List<Address>.filled(words.size, 0),
-    unpacked: old_space,
+    trail: Trail.new(idle, old_space),
     young_capped_to: [young.start; 2],
     old_capped_to: [old_space.start; 2],
   }
@@ -285,7 +277,7 @@ pub fn Heap.collect(edit self) -> Stats {
   // No other object is copied.
   claim @image().is_collection_of((old self).image())
   claim @image().has_copied_just_the_live((old self).image())
-  claim @idle == old @young
+  claim @trail.idle == old @young
 
   // An Object that the caller has kept goes stale, unless it was in old space.
   claim every object: Object {
@@ -318,13 +310,13 @@ pub fn Heap.collect(edit self) -> Stats {
     copying: @config.copying,
     roots_end: first_root + @config.roots,
     from: @young,
-    survivors: Space.new(@idle.start, @idle.capacity()),
+    survivors: Space.new(@trail.idle.start, @trail.idle.capacity()),
     old_space: @old_space,
   }
 
   collection.run(edit @words, edit @cards)
 
-  @idle = collection.from
+  @trail.idle = collection.from
   @young = collection.survivors
   @nursery_start = @young.top
   @young_capped_to = [@young.start; 2]
@@ -339,7 +331,7 @@ pub fn Heap.collect_full(edit self) -> Stats {
   spec before = (old self).image()
 
   // Each object that a root led to is there once, as it was, and there's no other.
-  claim @image().is_full_collection_of(before, @table)
+  claim @image().is_full_collection_of(before, @trail.new_addresses)
 
   // Every Object that the caller has kept goes stale.
   claim every object: Object {
@@ -350,7 +342,7 @@ pub fn Heap.collect_full(edit self) -> Stats {
 
   // Once old space is packed, the rest is a minor collection, and is reported as one would be.
   claim any packed: Image {
-    packed.is_packing_of(before, @table)
+    packed.is_packing_of(before, @trail.new_addresses)
       and @image().is_collection_of(packed)
       and is_report_of(result, packed, @image())
   }
@@ -375,8 +367,14 @@ pub fn Heap.collect_full(edit self) -> Stats {
   spec packed = @image()
   minor = @collect()
   stats.add(minor)
-  @last_full = @totals.collections
-  proof stages_make_a_full_collection(Stages { before, packed, after: @image(), table: @table })
+  @trail.last_full = @totals.collections
+  proof stages_make_a_full_collection(Stages {
+    before,
+    packed,
+    after: @image(),
+    table: @trail.new_addresses,
+  })
+
   stats
 }
 
@@ -384,7 +382,7 @@ pub fn Heap.collect_full(edit self) -> Stats {
 // collection can run on.
 fn Heap.compact(edit self) -> Stats {
   spec before = (old self).image()
-  claim @image().is_packing_of(before, @table) and @unpacked == old @old_space
+  claim @image().is_packing_of(before, @trail.new_addresses) and @trail.unpacked == old @old_space
   claim before.tally(before.old_space.top).is_reported_in(result) and is_only_packing(result)
   claim every address in @young.start..@young.top {
     if word.is_header(before.words[address]) { @words[address] == before.words[address] }
@@ -401,20 +399,20 @@ fn Heap.compact(edit self) -> Stats {
     age_limit: proof_only(@config.age_limit),
   }
 
-  stats = compaction.run(edit @words, edit @table)
-  @unpacked = @old_space
+  stats = compaction.run(edit @words, edit @trail.new_addresses)
+  @trail.unpacked = @old_space
   @old_space.release(stats.bytes_reclaimed / word.bytes_per_word)
   @totals.add(stats)
 
   // The last collection's forwarding pointers may lead to where an old object used to be.
-  @idle = Space.new(@idle.start, @idle.capacity())
+  @trail.idle = Space.new(@trail.idle.start, @trail.idle.capacity())
 
   // Slots have moved to other cards. The minor collection cleans those that needn't stay marked.
   @cards.mark_all(@old_space.top)
 
   // An object whose age hasn't been capped may have slid in among those that have.
   @old_capped_to = [@old_space.start; 2]
-  proof packing_is_sound(before, @image(), @table)
+  proof packing_is_sound(before, @image(), @trail.new_addresses)
 
   stats
 }
@@ -477,13 +475,13 @@ pub fn Heap.follow(self, object: Object) -> Object? fails Problem {
   claim if not @has_just_gone_stale(object) { succeeds == @has(object) }
   claim if @is_stale(object) and not @has_just_gone_stale(object) { fails :stale_object }
   claim if @can_follow(object) {
-    address = @image().new_address(@table, object.address)
+    address = @image().new_address(@trail.new_addresses, object.address)
     succeeds and if result is some(moved) { moved.address == address } else { address == 0 }
   }
 
   claim if @has_just_gone_stale(object) and not object.is_old {
     first = @words.get(object.address) else word.nil
-    if not @idle.has(object.address) or word.is_value(first) {
+    if not @trail.idle.has(object.address) or word.is_value(first) {
       fails :no_such_object
     } else if word.is_header(first) {
       succeeds and result is none
@@ -493,19 +491,7 @@ pub fn Heap.follow(self, object: Object) -> Object? fails Problem {
   }
 
   if not @has_just_gone_stale(object) { return @object_at(@address_of(object)) }
-  if object.is_old {
-    if not @unpacked.holds(u64(object.address)) { fail :no_such_object }
-    address = @table[object.address]
-    return if address == 0 { none } else { @object_at(address) }
-  }
-
-  if not @idle.holds(u64(object.address)) { fail :no_such_object }
-
-  match Word.unpack(@words[object.address]) {
-    :forwarding(address) => @object_at(address)
-    :header(_) => none
-    :nil | :pointer(_) | :number(_) => fail :no_such_object
-  }
+  @object_at(try @trail.follow(@words, object))
 }
 
 pub fn Heap.place_of(self, object: Object) -> Place fails Problem {

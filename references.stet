@@ -16,7 +16,7 @@ fn Heap.epoch(self, is_old: Bool) -> Int {
 // Whether it was the last collection that made the Object stale.
 fn Heap.has_just_gone_stale(self, object: Object) -> Bool {
   object.epoch == @epoch(object.is_old) - 1
-    and (not object.is_old or @last_full == @totals.collections)
+    and (not object.is_old or @trail.last_full == @totals.collections)
 }
 
 fn Heap.refuse_if_stale(self, object: Object) fails Problem {

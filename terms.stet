@@ -15,7 +15,7 @@ spec fn Heap.image(self) -> Image {
 // Each forwarding pointer that the last collection left leads straight to an object.
 spec fn Heap.forwards_to_objects(self) -> Bool {
   every address, value in @words {
-    if @idle.has(address) and word.is_forwarding(value) {
+    if @trail.idle.has(address) and word.is_forwarding(value) {
       @image().is_object(word.target_of(value))
     }
   }
@@ -23,8 +23,8 @@ spec fn Heap.forwards_to_objects(self) -> Bool {
 
 // So does each new address that the last full collection left.
 spec fn Heap.relocates_to_objects(self) -> Bool {
-  every address, target in @table {
-    if @unpacked.has(address) and target != 0 {
+  every address, target in @trail.new_addresses {
+    if @trail.unpacked.has(address) and target != 0 {
       @old_space.has(target) and @image().is_object(target)
     }
   }
@@ -60,9 +60,10 @@ spec fn Heap.is_stale(self, object: Object) -> Bool {
 spec fn Heap.can_follow(self, object: Object) -> Bool {
   @has_just_gone_stale(object)
     and if object.is_old {
-      @unpacked.has(object.address)
+      @trail.unpacked.has(object.address)
     } else {
-      @idle.has(object.address) and not word.is_value(@words.get(object.address) else word.nil)
+      @trail.idle.has(object.address)
+        and not word.is_value(@words.get(object.address) else word.nil)
     }
 }
 
