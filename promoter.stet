@@ -157,6 +157,7 @@ pub type Heap {
     if fails { identical(self, old self) }
   }
 
+// Makes an empty heap, and asks for all of its memory at once.
 pub fn Heap.new(config: Config) -> Heap {
   claim result.config == config and result.totals == Stats {}
   claim result.young.used() == 0 and every value in result.words { value == word.nil }
@@ -269,6 +270,92 @@ pub fn Heap.allocate_collecting(edit self, tag: u8, size: u32) -> Object fails P
   }
 
   @allocate(tag, size)
+}
+
+// Returns what a root holds. The roots are numbered from 0.
+pub fn Heap.root(self, index: Int) -> Value fails Problem {
+  claim never panics
+  claim succeeds == (0 <= index < @config.roots)
+  claim if succeeds { @has_in_slot(first_root + index, result) }
+  claim if succeeds and result is :object(found) { @has_issued(found) }
+
+  @load(@root_slot(index))
+}
+
+// Stores a value in a root. Every collection keeps what the roots lead to.
+pub fn Heap.set_root(edit self, index: Int, value: Value) fails Problem {
+  claim never panics
+  claim succeeds == (0 <= index < @config.roots and (old self).accepts(value))
+  claim if succeeds {
+    @has_in_slot(first_root + index, value) and @has_only_set(old self, first_root + index)
+  }
+
+  slot = @root_slot(index)
+  @words[slot] = @pack(value)
+}
+
+// Returns what a field holds. The fields are numbered from 0.
+pub fn Heap.field(self, object: Object, index: Int) -> Value fails Problem {
+  claim never panics
+  claim succeeds == @has_field(object, index)
+  claim if @is_stale(object) { fails :stale_object }
+  claim if succeeds { @has_in_slot(object.address + 1 + index, result) }
+  claim if succeeds and result is :object(found) { @has_issued(found) }
+
+  @load(@field_slot(object, index))
+}
+
+// Stores a value in a field.
+pub fn Heap.set_field(edit self, object: Object, index: Int, value: Value) fails Problem {
+  claim never panics
+  claim succeeds == ((old self).has_field(object, index) and (old self).accepts(value))
+  claim if (old self).is_stale(object) { fails :stale_object }
+  claim if succeeds {
+    @has_in_slot(object.address + 1 + index, value)
+      and @has_only_set(old self, object.address + 1 + index)
+  }
+
+  slot = @field_slot(object, index)
+  @words[slot] = @pack(value)
+
+  // This is the write barrier.
+  if slot >= @old_space.start and @young.holds(@words[slot]) { @cards.mark(slot) }
+}
+
+// Returns the object's tag, size and age.
+pub fn Heap.header(self, object: Object) -> Header fails Problem {
+  claim never panics
+  claim succeeds == @has(object)
+  claim if @is_stale(object) { fails :stale_object }
+  claim if succeeds {
+    result == Header.unpack(@words[object.address]) and result.age <= @config.age_limit
+  }
+
+  Header.unpack(@words[@address_of(object)])
+}
+
+// Says which space the object is in.
+pub fn Heap.place_of(self, object: Object) -> Place fails Problem {
+  claim never panics
+  claim succeeds == @has(object)
+  claim if @is_stale(object) { fails :stale_object }
+  claim if succeeds { (result == :old_space) == @old_space.has(object.address) }
+
+  address = @address_of(object)
+  if address >= @old_space.start { return :old_space }
+  if address < @nursery_start { :survivor_space } else { :nursery }
+}
+
+// Counts the words in use there, including headers and dead objects.
+pub fn Heap.words_in(self, place: Place) -> Int {
+  claim never panics
+  claim if place == :old_space { result == @old_space.used() <= @config.old_words }
+
+  match place {
+    :nursery => @young.top - @nursery_start
+    :survivor_space => @nursery_start - @young.start
+    :old_space => @old_space.used()
+  }
 }
 
 // Runs a minor collection, and returns what it did. It takes every old object to be live.
@@ -417,6 +504,37 @@ fn Heap.compact(edit self) -> Stats {
   stats
 }
 
+// Finds an object from just before the last collection, of either kind. Returns none if it died
+// there. An Object that's still good is returned as it is.
+pub fn Heap.follow(self, object: Object) -> Object? fails Problem {
+  claim never panics
+  claim if @has(object) {
+    succeeds and result is some(same) and same.address == object.address
+  }
+
+  claim if succeeds and result is some(found) { @has_issued(found) }
+  claim if not @has_just_gone_stale(object) { succeeds == @has(object) }
+  claim if @is_stale(object) and not @has_just_gone_stale(object) { fails :stale_object }
+  claim if @can_follow(object) {
+    address = @image().new_address(@trail.new_addresses, object.address)
+    succeeds and if result is some(moved) { moved.address == address } else { address == 0 }
+  }
+
+  claim if @has_just_gone_stale(object) and not object.is_old {
+    first = @words.get(object.address) else word.nil
+    if not @trail.idle.has(object.address) or word.is_value(first) {
+      fails :no_such_object
+    } else if word.is_header(first) {
+      succeeds and result is none
+    } else {
+      succeeds and result is some(moved) and moved.address == word.target_of(first)
+    }
+  }
+
+  if not @has_just_gone_stale(object) { return @object_at(@address_of(object)) }
+  @object_at(try @trail.follow(@words, object))
+}
+
 // Sets the age limit for later collections. No age may be over the limit, so any that would be
 // comes down to it, in old space too. Nothing moves, and no Object goes stale.
 pub fn Heap.set_age_limit(edit self, limit: AgeLimit) {
@@ -461,114 +579,4 @@ pub fn Heap.set_age_limit(edit self, limit: AgeLimit) {
 
   @config.age_limit = limit
   proof capping_is_sound(before, @image())
-}
-
-// Finds an object from just before the last collection, of either kind. Returns none if it died
-// there. An Object that's still good is returned as it is.
-pub fn Heap.follow(self, object: Object) -> Object? fails Problem {
-  claim never panics
-  claim if @has(object) {
-    succeeds and result is some(same) and same.address == object.address
-  }
-
-  claim if succeeds and result is some(found) { @has_issued(found) }
-  claim if not @has_just_gone_stale(object) { succeeds == @has(object) }
-  claim if @is_stale(object) and not @has_just_gone_stale(object) { fails :stale_object }
-  claim if @can_follow(object) {
-    address = @image().new_address(@trail.new_addresses, object.address)
-    succeeds and if result is some(moved) { moved.address == address } else { address == 0 }
-  }
-
-  claim if @has_just_gone_stale(object) and not object.is_old {
-    first = @words.get(object.address) else word.nil
-    if not @trail.idle.has(object.address) or word.is_value(first) {
-      fails :no_such_object
-    } else if word.is_header(first) {
-      succeeds and result is none
-    } else {
-      succeeds and result is some(moved) and moved.address == word.target_of(first)
-    }
-  }
-
-  if not @has_just_gone_stale(object) { return @object_at(@address_of(object)) }
-  @object_at(try @trail.follow(@words, object))
-}
-
-pub fn Heap.place_of(self, object: Object) -> Place fails Problem {
-  claim never panics
-  claim succeeds == @has(object)
-  claim if @is_stale(object) { fails :stale_object }
-  claim if succeeds { (result == :old_space) == @old_space.has(object.address) }
-
-  address = @address_of(object)
-  if address >= @old_space.start { return :old_space }
-  if address < @nursery_start { :survivor_space } else { :nursery }
-}
-
-pub fn Heap.words_in(self, place: Place) -> Int {
-  claim never panics
-  claim if place == :old_space { result == @old_space.used() <= @config.old_words }
-
-  match place {
-    :nursery => @young.top - @nursery_start
-    :survivor_space => @nursery_start - @young.start
-    :old_space => @old_space.used()
-  }
-}
-
-pub fn Heap.header(self, object: Object) -> Header fails Problem {
-  claim never panics
-  claim succeeds == @has(object)
-  claim if @is_stale(object) { fails :stale_object }
-  claim if succeeds {
-    result == Header.unpack(@words[object.address]) and result.age <= @config.age_limit
-  }
-
-  Header.unpack(@words[@address_of(object)])
-}
-
-pub fn Heap.field(self, object: Object, index: Int) -> Value fails Problem {
-  claim never panics
-  claim succeeds == @has_field(object, index)
-  claim if @is_stale(object) { fails :stale_object }
-  claim if succeeds { @has_in_slot(object.address + 1 + index, result) }
-  claim if succeeds and result is :object(found) { @has_issued(found) }
-
-  @load(@field_slot(object, index))
-}
-
-pub fn Heap.set_field(edit self, object: Object, index: Int, value: Value) fails Problem {
-  claim never panics
-  claim succeeds == ((old self).has_field(object, index) and (old self).accepts(value))
-  claim if (old self).is_stale(object) { fails :stale_object }
-  claim if succeeds {
-    @has_in_slot(object.address + 1 + index, value)
-      and @has_only_set(old self, object.address + 1 + index)
-  }
-
-  slot = @field_slot(object, index)
-  @words[slot] = @pack(value)
-
-  // This is the write barrier.
-  if slot >= @old_space.start and @young.holds(@words[slot]) { @cards.mark(slot) }
-}
-
-pub fn Heap.root(self, index: Int) -> Value fails Problem {
-  claim never panics
-  claim succeeds == (0 <= index < @config.roots)
-  claim if succeeds { @has_in_slot(first_root + index, result) }
-  claim if succeeds and result is :object(found) { @has_issued(found) }
-
-  @load(@root_slot(index))
-}
-
-pub fn Heap.set_root(edit self, index: Int, value: Value) fails Problem {
-  claim never panics
-  claim succeeds == (0 <= index < @config.roots and (old self).accepts(value))
-  claim if succeeds {
-    @has_in_slot(first_root + index, value) and @has_only_set(old self, first_root + index)
-  }
-
-  slot = @root_slot(index)
-  @words[slot] = @pack(value)
 }
