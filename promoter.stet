@@ -12,7 +12,7 @@ pub module
 
 part references, terms, trail
 
-import ./ages { capping_is_sound, is_capping_of }
+import ./ages { CapRecord, capping_is_sound, is_capping_of }
 import ./cards { CardTable }
 import ./collector { Collection }
 import ./compactor { Compaction, is_only_packing, packing_is_sound }
@@ -104,11 +104,9 @@ pub type Heap {
   cards: CardTable,
   // The other young half, and all else that `follow` needs to find where an object went.
   trail: Trail,
-  // For the age limits 1 and 2, an address before which no object of the space is older than that,
-  // so lowering the limit needn't look there again. Only a collection ages a young object, and
-  // nothing ages an old one.
-  young_capped_to: [Address; 2],
-  old_capped_to: [Address; 2],
+  // What `set_age_limit` needn't go over again.
+  young_caps: CapRecord,
+  old_caps: CapRecord,
 }
   // The spaces have the sizes that were asked for, and are laid out as at the top of this file.
   claim @young.capacity() == @config.young_words and @trail.idle.capacity() == @config.young_words
@@ -121,10 +119,7 @@ pub type Heap {
   claim @forwards_to_objects()
   claim @trail.unpacked.start == @old_space.start and @trail.unpacked.end == @old_space.end
   claim @trail.new_addresses.size == @words.size and @relocates_to_objects()
-  claim @is_capped_to(@young, @young_capped_to[0], 1)
-  claim @is_capped_to(@young, @young_capped_to[1], 2)
-  claim @is_capped_to(@old_space, @old_capped_to[0], 1)
-  claim @is_capped_to(@old_space, @old_capped_to[1], 2)
+  claim @young_caps.is_true_of(@young, @words) and @old_caps.is_true_of(@old_space, @words)
   claim every slot, value in @words {
     if first_root <= slot < first_root + @config.roots { word.is_value(value) }
   }
@@ -175,8 +170,8 @@ pub fn Heap.new(config: Config) -> Heap {
     old_space,
     cards: CardTable.new(old_space),
     trail: Trail.new(idle, old_space),
-    young_capped_to: [young.start; 2],
-    old_capped_to: [old_space.start; 2],
+    young_caps: CapRecord.new(young),
+    old_caps: CapRecord.new(old_space),
   }
 }
 
@@ -406,7 +401,7 @@ pub fn Heap.collect(edit self) -> Stats {
   @trail.idle = collection.from
   @young = collection.survivors
   @nursery_start = @young.top
-  @young_capped_to = [@young.start; 2]
+  @young_caps = CapRecord.new(@young)
   @old_space = collection.old_space
   @totals.add(collection.stats)
   collection.stats
@@ -498,7 +493,7 @@ fn Heap.compact(edit self) -> Stats {
   @cards.mark_all(@old_space.top)
 
   // An object whose age hasn't been capped may have slid in among those that have.
-  @old_capped_to = [@old_space.start; 2]
+  @old_caps = CapRecord.new(@old_space)
   proof packing_is_sound(before, @image(), @trail.new_addresses)
 
   stats
@@ -556,8 +551,8 @@ pub fn Heap.set_age_limit(edit self, limit: AgeLimit) {
     ..old self,
     config: @config,
     words: @words,
-    young_capped_to: @young_capped_to,
-    old_capped_to: @old_capped_to,
+    young_caps: @young_caps,
+    old_caps: @old_caps,
   })
 
   claim is_capping_of(@image(), (old self).image())
@@ -571,10 +566,8 @@ pub fn Heap.set_age_limit(edit self, limit: AgeLimit) {
 
   spec before = @image()
   if limit < @config.age_limit {
-    ages.cap(edit @words, @young_capped_to[limit - 1], @young.top, limit)
-    ages.cap(edit @words, @old_capped_to[limit - 1], @old_space.top, limit)
-    @young_capped_to[limit - 1] = @young.top
-    @old_capped_to[limit - 1] = @old_space.top
+    @young_caps.cap_rest(edit @words, @young, limit)
+    @old_caps.cap_rest(edit @words, @old_space, limit)
   }
 
   @config.age_limit = limit

@@ -30,19 +30,9 @@ spec fn Heap.relocates_to_objects(self) -> Bool {
   }
 }
 
-// No object of the space before the address `end` is older than the limit.
-spec fn Heap.is_capped_to(self, space: Space, end: Int, limit: AgeLimit) -> Bool {
-  space.start <= end <= space.top and every address, value in @words {
-    if space.start <= address < end and word.is_header(value) { word.age_of(value) <= limit }
-  }
-}
-
-// The words that lowering the limit needn't go over again, counted once for each of the limits 1
-// and 2.
+// The words of both spaces that lowering the limit needn't go over again.
 spec fn Heap.words_capped(self) -> Int {
-  young_words = @young_capped_to[0] + @young_capped_to[1] - 2 * @young.start
-  old_words = @old_capped_to[0] + @old_capped_to[1] - 2 * @old_space.start
-  young_words + old_words
+  @young_caps.words_capped(@young) + @old_caps.words_capped(@old_space)
 }
 
 // Whether the Object is still good, and there's an object at its address.
