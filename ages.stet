@@ -82,6 +82,6 @@ pub spec fn is_capping_of(after: Image, before: Image) -> Bool {
 }
 
 pub proof fn capping_is_sound(before: Image, after: Image) {
-  require before.is_ready() and is_capping_of(after, before)
+  require before.is_laid_out_and_sound() and is_capping_of(after, before)
   claim after.is_sound()
 }

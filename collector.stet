@@ -20,7 +20,7 @@ import ./word { Address, AgeLimit, Header }
 // How survivors are copied. Both ways leave exactly the same heap.
 pub type Copying = one_by_one | bulk
 
-// The state of a collection that's under way.
+// The state of a minor collection that's under way.
 pub data Collection {
   age_limit: AgeLimit,
   copying: Copying,
@@ -41,10 +41,10 @@ pub fn Collection.run(edit self, edit words: [u64], edit cards: CardTable) {
   proved require @image(words, @from).is_sound() and @image(words, @from).is_covered_by(cards)
   claim @has_grown_from(old self)
   claim @image(words, @survivors).is_sound() and @image(words, @survivors).is_covered_by(cards)
-  claim @image(words, @survivors).is_collection_of((old self).image(old words, @from))
+  claim @image(words, @survivors).is_minor_collection_of((old self).image(old words, @from))
   claim @image(words, @survivors).has_copied_just_the_live((old self).image(old words, @from))
   claim is_report_of(@stats, (old self).image(old words, @from), @image(words, @survivors))
-  claim @stats.are_consistent()
+  claim @stats.are_minor_and_consistent()
   claim @stats.bytes_promoted == (@old_space.used() - old @old_space.used()) * 8
   claim @stats.bytes_copied == @survivors.used() * 8 + @stats.bytes_promoted
   claim terminates

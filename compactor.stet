@@ -26,7 +26,7 @@ pub data Compaction {
 // the address that an old object had is its new one, or nil if it was dropped.
 pub fn Compaction.run(self, edit words: [u64], edit table: [Address]) -> Stats {
   spec before = @image(old words)
-  proved require @image(words).is_ready() and table.size == words.size
+  proved require @image(words).is_laid_out_and_sound() and table.size == words.size
   claim before.tally(@old_space.top).is_reported_in(result) and is_only_packing(result)
   claim before.packed_address(@old_space.top) == @old_space.top - result.bytes_reclaimed / 8
   claim before.is_planned_in(table) and has_packed(before, words, table)
@@ -48,7 +48,7 @@ pub fn Compaction.run(self, edit words: [u64], edit table: [Address]) -> Stats {
 // Replaces each old object's mark with its new address, and counts what will die or move.
 fn Compaction.plan(self, words: [u64], edit table: [Address]) -> Stats {
   spec before = @image(words)
-  proved require @image(words).is_ready() and @image(words).is_marked_in(table)
+  proved require @image(words).is_laid_out_and_sound() and @image(words).is_marked_in(table)
   claim before.is_planned_in(table)
   claim before.tally(@old_space.top).is_reported_in(result) and is_only_packing(result)
   claim before.packed_address(@old_space.top) == @old_space.top - result.bytes_reclaimed / 8
@@ -115,7 +115,7 @@ fn Compaction.relocate(self, edit words: [u64], table: [Address], start: Address
 // Moves each old object to its new address, and wipes the words that this frees.
 fn Compaction.slide(self, edit words: [u64], table: [Address], before: ProofOnly<Image>) {
   proved require before == @image(before.words)
-    and before.is_ready()
+    and before.is_laid_out_and_sound()
     and before.is_planned_in(table)
   proved require before.is_relocated_in(words, table, @old_space.top) and @old_space.is_clean(words)
   claim has_packed(before, words, table)

@@ -1,4 +1,5 @@
-// What a heap's words look like between collections. It's all for claims, and is never built.
+// What a heap's words look like between collections, and what a minor collection makes of them.
+// It's all for claims, and is never built.
 
 part full, packing, proofs/full
 
@@ -16,14 +17,16 @@ pub spec data Image {
   age_limit: AgeLimit,
 }
 
+pub spec fn Image.is_in_a_space(self, address: Int) -> Bool {
+  @young.has(address) or @old_space.has(address)
+}
+
 pub spec fn Image.is_in_use(self, address: Int) -> Bool {
-  0 < address < @roots_end or @young.has(address) or @old_space.has(address)
+  0 < address < @roots_end or @is_in_a_space(address)
 }
 
 pub spec fn Image.is_object(self, address: Int) -> Bool {
-  (@young.has(address) or @old_space.has(address))
-    and address < @words.size
-    and word.is_header(@words[address])
+  @is_in_a_space(address) and address < @words.size and word.is_header(@words[address])
 }
 
 // Each object is whole and within the age limit, each pointer leads straight to an object, and old
@@ -38,6 +41,14 @@ pub spec fn Image.is_sound(self) -> Bool {
         not word.is_forwarding(value) and if word.is_pointer(value) { @is_object(Int(value)) }
       }
     }
+}
+
+// The roots and the spaces are in the heap, in that order, and the heap is sound.
+pub spec fn Image.is_laid_out_and_sound(self) -> Bool {
+  0 < @roots_end <= @young.start
+    and @young.end <= @old_space.start
+    and @old_space.end <= @words.size
+    and @is_sound()
 }
 
 // Each slot of old space that points to a young object is on a marked card.
@@ -57,13 +68,14 @@ pub spec fn words_waiting(words: [u64], start: Int, end: Int) -> Int {
   size + words_waiting(words, start + 1, end)
 }
 
-// This is what a collection makes of the heap `before`.
-pub spec fn Image.is_collection_of(self, before: Image) -> Bool {
+// This is what a minor collection makes of the heap `before`.
+pub spec fn Image.is_minor_collection_of(self, before: Image) -> Bool {
   @is_copy_of(before, false) and @has_one_copy_of_each(before) and @has_only_copies(before)
 }
 
 // The roots, the old objects and each copy hold what they did, but that a pointer to a young object
-// now points to its copy. Until a collection is over, such a pointer may still be as it was.
+// now points to its copy. Until the minor collection is over, such a pointer may still be as it
+// was.
 pub spec fn Image.is_copy_of(self, before: Image, may_lag: Bool) -> Bool {
   @words.size == before.words.size
     and before.young.top <= @words.size
@@ -120,7 +132,8 @@ pub spec fn Image.is_right_place(self, before: Image, header: u64, target: Int) 
   }
 }
 
-// No two objects share a copy, and the copies take up all the room that the collection has used.
+// No two objects share a copy, and the copies take up all the room that the minor collection has
+// used.
 pub spec fn Image.has_one_copy_of_each(self, before: Image) -> Bool {
   (start, top) = (before.young.start, before.young.top)
   top <= @words.size
@@ -185,7 +198,7 @@ pub spec fn Image.has_copied_just_the_live(self, before: Image) -> Bool {
 
 // Every young object that could be reached has a copy.
 pub proof fn nothing_reachable_is_lost(before: Image, after: Image, path: [Int]) {
-  require before.is_sound() and after.is_collection_of(before) and before.is_path(path)
+  require before.is_sound() and after.is_minor_collection_of(before) and before.is_path(path)
   claim if path.last() is some(slot) and before.young.holds(before.words[slot]) {
     object = Int(before.words[slot])
     word.is_forwarding(after.words[object])

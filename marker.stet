@@ -17,7 +17,9 @@ const end_of_list: Address = (1 << 62) - 1
 
 // Marks the objects that can be reached. `image` is the heap, which only the proofs need.
 pub fn mark(words: [u64], edit table: [Address], roots_end: Address, image: ProofOnly<Image>) {
-  proved require image.words == words and image.roots_end == roots_end and image.is_ready()
+  proved require image.words == words
+    and image.roots_end == roots_end
+    and image.is_laid_out_and_sound()
   proved require table.size == words.size and every address, entry in table {
     if image.is_in_a_space(address) { entry == unmarked }
   }

@@ -9,18 +9,6 @@ pub spec fn Image.is_rooted(self, object: Int) -> Bool {
   any path: SlotPath { @leads_to(path, object) and path.slots[0] < @roots_end }
 }
 
-// The roots and the spaces are in the heap, in that order, and the heap is sound.
-pub spec fn Image.is_ready(self) -> Bool {
-  0 < @roots_end <= @young.start
-    and @young.end <= @old_space.start
-    and @old_space.end <= @words.size
-    and @is_sound()
-}
-
-pub spec fn Image.is_in_a_space(self, address: Int) -> Bool {
-  @young.has(address) or @old_space.has(address)
-}
-
 // The table has a mark for each object that a root leads to, and for no other word of either space.
 pub spec fn Image.is_marked_in(self, table: [Address]) -> Bool {
   table.size == @words.size and every address, entry in table {

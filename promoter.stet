@@ -357,7 +357,7 @@ pub fn Heap.words_in(self, place: Place) -> Int {
 pub fn Heap.collect(edit self) -> Stats {
   // Each object that could be reached has one copy, and what pointed to it now points there.
   // No other object is copied.
-  claim @image().is_collection_of((old self).image())
+  claim @image().is_minor_collection_of((old self).image())
   claim @image().has_copied_just_the_live((old self).image())
   claim @trail.idle == old @young
 
@@ -374,7 +374,7 @@ pub fn Heap.collect(edit self) -> Stats {
 
   // The statistics say what it did.
   claim is_report_of(result, (old self).image(), @image())
-  claim result.collections == 1 and result.are_minor() and result.are_consistent()
+  claim result.collections == 1 and result.are_minor_and_consistent()
   claim result.bytes_promoted == (@old_space.used() - old @old_space.used()) * 8
   claim result.bytes_copied == @young.used() * 8 + result.bytes_promoted
   claim @totals.is_sum_of(old @totals, result)
@@ -425,7 +425,7 @@ pub fn Heap.collect_full(edit self) -> Stats {
   // Once old space is packed, the rest is a minor collection, and is reported as one would be.
   claim any packed: Image {
     packed.is_packing_of(before, @trail.new_addresses)
-      and @image().is_collection_of(packed)
+      and @image().is_minor_collection_of(packed)
       and is_report_of(result, packed, @image())
   }
 

@@ -1,12 +1,12 @@
-// What a collection's statistics have to say, given the heap before and after it. It's all for
-// claims, and is never built.
+// What a minor collection's statistics have to say, given the heap before and after it. It's all
+// for claims, and is never built.
 
 import ./image { Image }
 import ./stats { FailedPromotion, Reason, Stats }
 import ./word { Header }
 
-// What a collection did at an address of the young half. Nothing is copied from a dead object's
-// address, or from a field's.
+// What a minor collection did at an address of the young half. Nothing is copied from a dead
+// object's address, or from a field's.
 pub type Fate = not_copied | survived | promoted | undone(Reason)
 
 pub spec fn fate_of(before: Image, after: Image, object: Int) -> Fate {

@@ -84,19 +84,14 @@ internal spec fn Stats.has_run_rounds(self, earlier: Stats, rounds: Int) -> Bool
   0 <= full <= rounds and @collections - earlier.collections == rounds + full
 }
 
-// Nothing was reclaimed or moved, and no collection was full.
-internal spec fn Stats.are_minor(self) -> Bool {
+// Nothing was reclaimed or moved, and no collection was full. No count is negative, and each
+// promotion, whether or not it's undone, ends in a copy.
+internal spec fn Stats.are_minor_and_consistent(self) -> Bool {
   @full_collections == 0
     and @objects_reclaimed == 0
     and @bytes_reclaimed == 0
     and @objects_moved == 0
     and @bytes_moved == 0
-}
-
-// In a minor collection, no count is negative, and each promotion, whether or not it's undone, ends
-// in a copy.
-internal spec fn Stats.are_consistent(self) -> Bool {
-  @are_minor()
     and @objects_promoted >= 0
     and @undone_old_space_full >= 0
     and @undone_larger_than_old_space >= 0

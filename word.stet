@@ -103,7 +103,21 @@ pub inline fn forwarding_address(word: u64) -> Address {
 
 pub fn pack_number(number: Number) -> u64 { number_kind + u64(number + number_bias) }
 
-// The rest of these tests and parts are for claims. A value is what a field or a root may hold.
+// A word, taken apart. The collector works on the bits, and this is for everything else.
+pub type Word = nil | pointer(Address) | number(Number) | header(Header) | forwarding(Address)
+
+pub fn Word.unpack(word: u64) -> Word {
+  claim never panics
+
+  if word == nil { return :nil }
+  if word < number_kind { return :pointer(Address(word)) }
+  if word < header_kind { return :number(Int(word - number_kind) - number_bias) }
+  if is_header(word) { :header(Header.unpack(word)) } else { :forwarding(forwarding_address(word)) }
+}
+
+// The rest of this file is for claims, and is never built.
+
+// A value is what a field or a root may hold.
 pub spec fn is_value(word: u64) -> Bool { word < header_kind }
 
 pub spec fn is_pointer(word: u64) -> Bool { nil < word < number_kind }
@@ -131,18 +145,6 @@ pub spec fn aged(header: u64, limit: AgeLimit) -> u64 {
   claim age_of(result) == min(age_of(header) + 1, limit)
 
   Header.unpack(header).aged(limit).pack()
-}
-
-// A word, taken apart. The collector works on the bits, and this is for everything else.
-pub type Word = nil | pointer(Address) | number(Number) | header(Header) | forwarding(Address)
-
-pub fn Word.unpack(word: u64) -> Word {
-  claim never panics
-
-  if word == nil { return :nil }
-  if word < number_kind { return :pointer(Address(word)) }
-  if word < header_kind { return :number(Int(word - number_kind) - number_bias) }
-  if is_header(word) { :header(Header.unpack(word)) } else { :forwarding(forwarding_address(word)) }
 }
 
 // Every kind of word reads back as what was stored.

@@ -120,6 +120,6 @@ proof fn finishing_is_faithful(collection: Collection, words: [u64], first: Imag
     if collection.keeps(slot) { not collection.from.holds(value) }
   }
 
-  claim collection.image(words, collection.survivors).is_collection_of(first)
+  claim collection.image(words, collection.survivors).is_minor_collection_of(first)
   claim is_report_of(collection.stats, first, collection.image(words, collection.survivors))
 }

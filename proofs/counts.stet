@@ -1,4 +1,4 @@
-// Why a collection's statistics describe what it did.
+// Why a minor collection's statistics describe what it did.
 
 part of collector
 

@@ -6,10 +6,10 @@ part of image
 pub spec data Stages { before: Image, packed: Image, after: Image, table: [Address] }
 
 pub spec fn Stages.are_in_order(self) -> Bool {
-  @before.is_ready()
-    and @packed.is_ready()
+  @before.is_laid_out_and_sound()
+    and @packed.is_laid_out_and_sound()
     and @packed.is_packing_of(@before, @table)
-    and @after.is_collection_of(@packed)
+    and @after.is_minor_collection_of(@packed)
     and @after.has_copied_just_the_live(@packed)
     and @after.old_space.has_grown_from(@packed.old_space)
     and @after.age_limit == @before.age_limit

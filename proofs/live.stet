@@ -1,4 +1,4 @@
-// Why a collection copies the objects that can be reached, and no others.
+// Why a minor collection copies the objects that can be reached, and no others.
 
 part of collector
 
@@ -61,7 +61,7 @@ proof fn moving_is_live(before: State, after: State, object: Int, target: Int, f
 
 proof fn finishing_is_live(collection: Collection, words: [u64], first: Image) {
   require first.is_sound() and collection.is_faithful(words, first)
-  require collection.image(words, collection.survivors).is_collection_of(first)
+  require collection.image(words, collection.survivors).is_minor_collection_of(first)
   claim collection.image(words, collection.survivors).has_copied_just_the_live(first)
 
   now = collection.image(words, collection.survivors)

@@ -47,7 +47,9 @@ spec fn are_rooted_slots(image: Image, start: Int, end: Int) -> Bool {
 }
 
 proof fn slot_is_rooted(image: Image, start: Int, end: Int, slot: Int) {
-  require image.is_ready() and are_rooted_slots(image, start, end) and start <= slot < end
+  require image.is_laid_out_and_sound()
+    and are_rooted_slots(image, start, end)
+    and start <= slot < end
   claim slot < image.words.size and image.is_in_use(slot)
   claim image.is_rooted(Int(image.words[slot]))
 
@@ -60,7 +62,7 @@ proof fn slot_is_rooted(image: Image, start: Int, end: Int, slot: Int) {
 
 // Once nothing is left to scan, every step of a path from a root is on a marked object.
 proof fn path_is_marked(image: Image, table: [Address], slots: [Int]) {
-  require image.is_ready() and image.is_path(slots)
+  require image.is_laid_out_and_sound() and image.is_path(slots)
   require slots.size > 0 and slots[0] < image.roots_end
   require is_scanned(image, table, 1, image.roots_end) and is_closed(image, table, [], 0)
   claim is_scanned(image, table, slots[slots.size - 1], slots[slots.size - 1] + 1)
@@ -69,7 +71,7 @@ proof fn path_is_marked(image: Image, table: [Address], slots: [Int]) {
 }
 
 proof fn marking_is_complete(image: Image, table: [Address]) {
-  require image.is_ready() and has_only_rooted(image, table)
+  require image.is_laid_out_and_sound() and has_only_rooted(image, table)
   require is_scanned(image, table, 1, image.roots_end) and is_closed(image, table, [], 0)
   claim image.is_marked_in(table)
 

@@ -4,7 +4,7 @@ part of compactor
 
 // An old object's size leads to the next, and there's nothing to tally on the way.
 proof fn step_over(image: Image, object: Int) {
-  require image.is_ready() and image.old_space.has(object) and image.is_object(object)
+  require image.is_laid_out_and_sound() and image.old_space.has(object) and image.is_object(object)
 
   spec size = word.words_of(image.words[object])
   claim size == Header.unpack(image.words[object]).words()
@@ -23,7 +23,7 @@ proof fn sliding_goes_on(
   object: Int,
   top: Int,
 ) {
-  require before.is_ready() and before.is_marked_in(table)
+  require before.is_laid_out_and_sound() and before.is_marked_in(table)
   require before.old_space.has(object) and before.is_object(object)
   require before.old_space.start <= top <= object and later.size == earlier.size == table.size
   require before.has_slid_in(earlier, table, object, top)
@@ -40,8 +40,8 @@ proof fn sliding_goes_on(
 }
 
 pub proof fn packing_is_sound(before: Image, after: Image, table: [Address]) {
-  require before.is_ready() and after.is_packing_of(before, table)
-  claim after.is_ready()
+  require before.is_laid_out_and_sound() and after.is_packing_of(before, table)
+  claim after.is_laid_out_and_sound()
 
   space = after.old_space
   prove every address in space.start..space.top { is_sound_at(after, address) } by {
@@ -76,7 +76,7 @@ spec fn is_sound_at(after: Image, address: Int) -> Bool {
 
 // A kept object is whole at its new address.
 proof fn moved_object_is_whole(before: Image, after: Image, table: [Address], object: Int) {
-  require before.is_ready() and after.is_packing_of(before, table)
+  require before.is_laid_out_and_sound() and after.is_packing_of(before, table)
   require before.old_space.has(object) and table[object] != unmarked
 
   spec (target, header) = (table[object], before.words[object])
@@ -96,7 +96,7 @@ proof fn moved_word_is_sound(
   object: Int,
   address: Int,
 ) {
-  require before.is_ready() and after.is_packing_of(before, table)
+  require before.is_laid_out_and_sound() and after.is_packing_of(before, table)
   require before.old_space.has(object) and before.fills(table, object, address)
   claim is_sound_at(after, address)
 

@@ -1,4 +1,4 @@
-// Why a collection leaves every object whole, and every pointer leading to one.
+// Why a minor collection leaves every object whole, and every pointer leading to one.
 
 part of collector
 
@@ -35,7 +35,7 @@ spec fn Collection.has_room(self, words: [u64]) -> Bool {
   waiting = words_waiting(words, @from.start, @from.top)
   waiting <= @survivors.free()
     and @stats.objects_copied + waiting <= @from.used()
-    and @stats.are_consistent()
+    and @stats.are_minor_and_consistent()
 }
 
 // What holds between one slot and the next.
@@ -127,7 +127,7 @@ spec fn is_moved(before: State, after: State, object: Int, target: Int) -> Bool 
     and later.old_space.top == earlier.old_space.top + (if is_promoted { size } else { 0 })
     and later.survivors.top == earlier.survivors.top + (if is_promoted { 0 } else { size })
     and has_counted(earlier, later, header)
-    and later.stats.are_consistent()
+    and later.stats.are_minor_and_consistent()
     and every address, value in after.words {
       if address == object {
         word.is_forwarding(value) and word.target_of(value) == target
@@ -212,7 +212,7 @@ spec fn is_evacuated(before: State, after: State, object: Int, target: Int) -> B
 // Forwarding the slot can't fail.
 proof fn has_room_for(collection: Collection, words: [u64], slot: Int) {
   require collection.can_forward(words, slot)
-  claim collection.stats.are_consistent()
+  claim collection.stats.are_minor_and_consistent()
     and collection.stats.objects_copied <= collection.from.used()
   claim if word.is_forwarding(words[words[slot]]) {
     word.target_of(words[words[slot]]) < collection.old_space.end
