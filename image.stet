@@ -68,35 +68,38 @@ pub spec fn words_waiting(words: [u64], start: Int, end: Int) -> Int {
   size + words_waiting(words, start + 1, end)
 }
 
+// While a minor collection is under way, a pointer to a young object may still be as it was.
+pub spec type Progress = under_way | finished
+
 // This is what a minor collection makes of the heap `before`.
 pub spec fn Image.is_minor_collection_of(self, before: Image) -> Bool {
-  @is_copy_of(before, false) and @has_one_copy_of_each(before) and @has_only_copies(before)
+  @is_copy_of(before, :finished) and @has_one_copy_of_each(before) and @has_only_copies(before)
 }
 
 // The roots, the old objects and each copy hold what they did, but that a pointer to a young object
-// now points to its copy. Until the minor collection is over, such a pointer may still be as it
-// was.
-pub spec fn Image.is_copy_of(self, before: Image, may_lag: Bool) -> Bool {
+// now points to its copy.
+pub spec fn Image.is_copy_of(self, before: Image, progress: Progress) -> Bool {
   @words.size == before.words.size
     and before.young.top <= @words.size
     and (every slot, value in before.words {
       if 0 < slot < before.roots_end or before.old_space.has(slot) {
-        @is_updated(before, value, @words[slot], may_lag)
+        @is_updated(before, value, @words[slot], progress)
       }
     })
     and every object in before.young.start..before.young.top {
       if word.is_forwarding(@words[object]) {
-        @has_copy_at(before, object, word.target_of(@words[object]), may_lag)
+        @has_copy_at(before, object, word.target_of(@words[object]), progress)
       } else {
         @words[object] == before.words[object]
       }
     }
 }
 
-pub spec fn Image.is_updated(self, before: Image, was: u64, now: u64, may_lag: Bool) -> Bool {
+pub spec fn Image.is_updated(self, before: Image, was: u64, now: u64, progress: Progress) -> Bool {
   if not before.young.holds(was) { return now == was }
   first = @words.get(was) else word.nil
-  (word.is_forwarding(first) and now == word.target_of(first)) or (may_lag and now == was)
+  (word.is_forwarding(first) and now == word.target_of(first))
+    or (progress == :under_way and now == was)
 }
 
 // The copy is one older, and has the object's tag, size and fields.
@@ -105,7 +108,7 @@ pub spec fn Image.has_copy_at(
   before: Image,
   object: Int,
   target: Int,
-  may_lag: Bool,
+  progress: Progress,
 ) -> Bool {
   header = before.words.get(object) else word.nil
   size = word.words_of(header)
@@ -116,7 +119,7 @@ pub spec fn Image.has_copy_at(
     and @is_right_place(before, header, target)
     and @words[target] == word.aged(header, @age_limit)
     and every field in target + 1..target + size {
-      @is_updated(before, before.words[field - target + object], @words[field], may_lag)
+      @is_updated(before, before.words[field - target + object], @words[field], progress)
     }
 }
 
@@ -202,7 +205,7 @@ pub proof fn nothing_reachable_is_lost(before: Image, after: Image, path: [Int])
   claim if path.last() is some(slot) and before.young.holds(before.words[slot]) {
     object = Int(before.words[slot])
     word.is_forwarding(after.words[object])
-      and after.has_copy_at(before, object, word.target_of(after.words[object]), false)
+      and after.has_copy_at(before, object, word.target_of(after.words[object]), :finished)
   }
 
   if path.size > 1 {

@@ -13,7 +13,7 @@ import ./word { Address, Header }
 pub const unmarked: Address = 0
 
 // No object can be at the last address.
-const end_of_list: Address = (1 << 62) - 1
+const end_of_list: Address = word.last_address
 
 // Marks the objects that can be reached. `image` is the heap, which only the proofs need.
 pub fn mark(words: [u64], edit table: [Address], roots_end: Address, image: ProofOnly<Image>) {

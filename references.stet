@@ -35,6 +35,7 @@ fn Heap.address_of(self, object: Object) -> Address fails Problem {
 
 // A slot is the address of a field or a root.
 fn Heap.field_slot(self, object: Object, index: Int) -> Address fails Problem {
+  // `header` checks this too, but a negative index is refused without calling it.
   @refuse_if_stale(object)
   if not 0 <= index < @header(object).size { fail :no_such_field }
   object.address + 1 + index

@@ -21,10 +21,11 @@ pub const nil: u64 = 0
 
 // Address 0 is nil, so nothing is kept there.
 pub const first_address = 1
+pub const last_address = (1 << kind_shift) - 1
 pub const bytes_per_word = 8
 
 // The index of a word. It has all of a pointer's 62 bits, though the largest heap needs far fewer.
-pub type Address = Int where 0 <= it < 1 << kind_shift
+pub type Address = Int where 0 <= it <= last_address
 
 // A number that fits in a word beside the two bits of its kind.
 pub type Number = Int where -number_bias <= it < number_bias
@@ -76,6 +77,8 @@ pub fn one_older(header: u64) -> u64 {
   header + 1
 }
 
+// The code uses this, and the claims that judge the code use `is_pointer`. If they shared one
+// function, a slip in it would change both, and no proof would notice.
 pub fn leads_to_object(word: u64) -> Bool {
   claim result == is_pointer(word)
 
@@ -120,6 +123,7 @@ pub fn Word.unpack(word: u64) -> Word {
 // A value is what a field or a root may hold.
 pub spec fn is_value(word: u64) -> Bool { word < header_kind }
 
+// Keep this apart from `leads_to_object`, which it checks.
 pub spec fn is_pointer(word: u64) -> Bool { nil < word < number_kind }
 
 pub spec fn target_of(forwarding: u64) -> Int { forwarding - forwarding_kind }

@@ -11,7 +11,7 @@ spec fn Collection.is_faithful(self, words: [u64], first: Image) -> Bool {
     and first.roots_end == @roots_end
     and first.age_limit == @age_limit
     and @old_space.has_grown_from(first.old_space)
-    and now.is_copy_of(first, true)
+    and now.is_copy_of(first, :under_way)
     and now.has_one_copy_of_each(first)
     and now.has_only_copies(first)
     and is_report_of(@stats, first, now)
@@ -65,16 +65,16 @@ proof fn moving_is_faithful(before: State, after: State, object: Int, target: In
     before.words[field] == first.words[field]
   }
 
-  prove later.has_copy_at(first, object, target, true)
+  prove later.has_copy_at(first, object, target, :under_way)
   prove every other in from.start..from.top {
     if word.is_forwarding(before.words[other]) {
-      later.has_copy_at(first, other, word.target_of(before.words[other]), true)
+      later.has_copy_at(first, other, word.target_of(before.words[other]), :under_way)
     }
   } by {
-    prove earlier.has_copy_at(first, other, word.target_of(before.words[other]), true)
+    prove earlier.has_copy_at(first, other, word.target_of(before.words[other]), :under_way)
   }
 
-  prove later.is_copy_of(first, true)
+  prove later.is_copy_of(first, :under_way)
   only_copies_are_added(first, earlier, later, object)
   moving_is_live(before, after, object, target, first)
   moving_is_counted(before, after, object, target, first)
@@ -101,19 +101,19 @@ proof fn pointing_is_faithful(
 
   prove every object in from.start..from.top {
     if word.is_forwarding(words[object]) {
-      later.has_copy_at(first, object, word.target_of(words[object]), true)
+      later.has_copy_at(first, object, word.target_of(words[object]), :under_way)
     }
   } by {
-    prove earlier.has_copy_at(first, object, word.target_of(words[object]), true)
+    prove earlier.has_copy_at(first, object, word.target_of(words[object]), :under_way)
   }
 
-  prove later.is_copy_of(first, true)
+  prove later.is_copy_of(first, :under_way)
   only_copies_are_added(first, earlier, later, -1)
   other_words_arent_counted(collection.stats, first, earlier, later)
   prove collection.only_follows_live(words.with_item_at(slot, target), first)
 }
 
-// Once every slot is forwarded, none lags.
+// Once every slot is forwarded, the collection is finished.
 proof fn finishing_is_faithful(collection: Collection, words: [u64], first: Image) {
   require collection.is_sound(words) and collection.is_faithful(words, first)
   require every slot, value in words {
