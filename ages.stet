@@ -7,23 +7,23 @@ import ./word { Address, AgeLimit, Header }
 // The limits that a heap's can come down to.
 pub type LoweredLimit = Int where 1 <= it <= 2
 
-// How much of a space has been capped, so that lowering the limit again needn't look there. No
-// object before the address `within_one` is older than 1, nor any before `within_two` older than 2.
-// Only a collection ages or moves an object, so a record holds until one does that in its space.
-pub type CapRecord { within_one: Address, within_two: Address }
+// How much of a space has been capped, so that lowering the limit again needn't look there. Only a
+// collection ages or moves an object, so a record holds until one does that in its space.
+pub type CapRecord {
+  // For each LoweredLimit in turn, an address before which no object is older than that.
+  ends: [Address; 2],
+}
 
 // A record that knows nothing of the space's ages.
-pub fn CapRecord.new(space: Space) -> CapRecord {
-  CapRecord { within_one: space.start, within_two: space.start }
-}
+pub fn CapRecord.new(space: Space) -> CapRecord { CapRecord { ends: [space.start; 2] } }
 
 // Caps the part of the space that isn't yet known to be within the limit.
 pub fn CapRecord.cap_rest(edit self, edit words: [u64], space: Space, limit: LoweredLimit) {
-  proved require max(@within_one, @within_two) <= space.top <= words.size
+  proved require max(@ends[0], @ends[1]) <= space.top <= words.size
 
-  edit capped_to = if limit == 1 { @within_one } else { @within_two }
-  cap(edit words, capped_to, space.top, limit)
-  capped_to = space.top
+  edit end = @ends[limit - 1]
+  cap(edit words, end, space.top, limit)
+  end = space.top
 }
 
 // Brings each age in a range of words down to the limit, if it's over it.
@@ -46,7 +46,7 @@ pub fn cap(edit words: [u64], start: Address, end: Address, limit: AgeLimit) {
 }
 
 pub spec fn CapRecord.is_true_of(self, space: Space, words: [u64]) -> Bool {
-  is_capped_to(space, words, @within_one, 1) and is_capped_to(space, words, @within_two, 2)
+  is_capped_to(space, words, @ends[0], 1) and is_capped_to(space, words, @ends[1], 2)
 }
 
 // No object of the space before the address `end` is older than the limit.
@@ -58,7 +58,7 @@ spec fn is_capped_to(space: Space, words: [u64], end: Int, limit: AgeLimit) -> B
 
 // The words that the record covers, counted once for each of the two limits.
 pub spec fn CapRecord.words_capped(self, space: Space) -> Int {
-  (@within_one - space.start) + (@within_two - space.start)
+  (@ends[0] - space.start) + (@ends[1] - space.start)
 }
 
 // A header that was over the limit now has that age, and the same tag and size. Any other word is
