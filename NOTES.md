@@ -20,13 +20,9 @@ None.
 14. All that README.md calls proved can be proved again by a project that imports the package. The gate doesn't check that, so run slow/importer_proof.sh after changing any code or claim.
 
 ## Other rules
-- The young generation is two equal halves. A collection copies the survivors into the idle half, and the rest of that half is the next nursery.
-- An object starts in the nursery however large it is, so one that needs more than `young_words` is refused.
-- A field or a root holds nil, an object, or a number from -2^61 to 2^61 - 1. A tag has 8 bits, and a size 32. Each capacity is at most 2^32 words.
 - An undone promotion is tried again, and counted again, in each collection that finds the object at the age limit. A smaller object may still be promoted later in the same collection.
 - A failed promotion's reason is `larger_than_old_space` if the object wouldn't fit in an empty old space, and otherwise `old_space_full`. Its `words_free` is the room that old space had at that moment.
 - A promotion that's undone for either reason brings a full collection in `allocate_collecting`, even if the new object already fits.
-- A full collection's time grows in line with the heap's size, whatever the graph's shape or depth.
 - The statistics count a word as 8 bytes and include headers. What's copied includes what's promoted, and leaves out the part of a copy that was undone.
 - Reclaimed and moved count only old objects, and copied, promoted and undone only young ones. An object has moved if its address has changed.
 - `stale_object` reads "a collection has made the reference stale", since the object may neither have moved nor died.
